@@ -1,0 +1,79 @@
+// The network's equipment. Each piece is fed by at most one other, its parent.
+
+// Pieces are referred to by their index. A piece that has no parent is the top of its own tree.
+pub data Piece { name: Text, parent: Size? }
+
+pub type Equipment { pub readonly pieces: List<Piece> }
+  // Parents come first, which rules out a cycle.
+  claim every index, piece in @pieces {
+    if piece.parent is some(parent) { parent < index }
+  }
+
+pub fn Equipment.new() -> Equipment { Equipment { pieces: [] } }
+
+// Returns the new piece's index.
+pub fn Equipment.add(edit self, name: Str, parent: Size?) -> Size {
+  require if parent is some(index) { index < @pieces.size }
+
+  @pieces.push(Piece { name, parent })
+  @pieces.size - 1
+}
+
+// Whether a line that's plugged into `lower` depends on `upper`.
+pub spec fn Equipment.serves(self, upper: Int, lower: Int) -> Bool {
+  decreases lower
+  claim if result { 0 <= upper <= lower }
+
+  piece = @pieces.get(lower) else return false
+  upper == lower or (piece.parent is some(parent) and @serves(upper, parent))
+}
+
+// The lowest piece that serves both, or none if they're in different trees.
+fn Equipment.meeting_point(self, first: Size, second: Size) -> Size? {
+  require first < @pieces.size, second < @pieces.size
+  claim if result is some(found) { found <= first }
+  claim every piece in 0..@pieces.size {
+    (@serves(piece, first) and @serves(piece, second))
+      == (result is some(found) and @serves(piece, found))
+  }
+
+  var a = first, b = second
+  while a != b {
+    invariant a <= first and b <= second
+    invariant every piece in 0..@pieces.size {
+      (@serves(piece, first) and @serves(piece, second))
+        == (@serves(piece, a) and @serves(piece, b))
+    }
+
+    // The later of the two can't serve the earlier.
+    if a > b { a = try @pieces[a].parent } else { b = try @pieces[b].parent }
+  }
+
+  a
+}
+
+// The nearest piece that serves all of `ends`, or none if no piece does.
+pub fn Equipment.nearest_common(self, ends: [Size]) -> Size? {
+  require not ends.is_empty(), every end in ends { end < @pieces.size }
+  claim if result is some(found) {
+    found < @pieces.size and every end in ends { @serves(found, end) }
+  }
+
+  // Any other piece that serves them all is farther up.
+  claim every piece in 0..@pieces.size {
+    if every end in ends { @serves(piece, end) } { result is some(found) and @serves(piece, found) }
+  }
+
+  var common = ends[0]
+  for at in 1..ends.size {
+    invariant common < @pieces.size
+    invariant every piece in 0..@pieces.size {
+      @serves(piece, common) == every done in 0..at { @serves(piece, ends[done]) }
+    }
+
+    common = try @meeting_point(common, ends[at])
+  }
+
+  prove @serves(common, common)
+  common
+}

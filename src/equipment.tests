@@ -1,0 +1,15 @@
+test "the nearest common piece is the lowest one above every end" {
+  var equipment = Equipment.new()
+  exchange = equipment.add("exchange", none)
+  east = equipment.add("east cabinet", exchange)
+  west = equipment.add("west cabinet", exchange)
+  first_pole = equipment.add("first pole", east)
+  second_pole = equipment.add("second pole", east)
+  mast = equipment.add("mast", none)
+
+  expect equipment.nearest_common([first_pole, first_pole]) == first_pole
+  expect equipment.nearest_common([first_pole, second_pole]) == east
+  expect equipment.nearest_common([second_pole, east]) == east
+  expect equipment.nearest_common([first_pole, second_pole, west]) == exchange
+  expect equipment.nearest_common([first_pole, mast, second_pole]) is none
+}
