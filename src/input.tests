@@ -1,0 +1,98 @@
+import ./equipment { Piece }
+
+fn equipment_of(rows: Str) -> Equipment { read_equipment("equipment,parent\n{rows}") }
+
+fn network_of(rows: Str) -> Network {
+  read_lines("line,latitude,longitude,equipment\n{rows}", equipment_of("exchange,\npole,exchange"))
+}
+
+fn reports_of(rows: Str) -> List<Report> {
+  read_reports("report,time,line\n{rows}", network_of("a,0,0,pole\nb,0,0,pole"))
+}
+
+test "equipment may be listed before its parent" {
+  expect equipment_of("pole,cabinet\nexchange,\ncabinet,exchange").pieces == [
+    Piece { name: "exchange", parent: none },
+    Piece { name: "cabinet", parent: 0 },
+    Piece { name: "pole", parent: 1 },
+  ]
+}
+
+test "equipment has to form trees" {
+  expect equipment_of("a,\na,") fails Mistake {
+    line_number: 3,
+    message: `equipment "a" is listed twice`,
+  }
+
+  expect equipment_of("a,\n,a") fails Mistake {
+    line_number: 3,
+    message: "the equipment has no name",
+  }
+
+  expect equipment_of("a,b") fails Mistake { line_number: 2, message: `unknown equipment "b"` }
+  expect equipment_of("a,a") fails Mistake {
+    line_number: 2,
+    message: `equipment "a" is upstream of itself`,
+  }
+
+  expect equipment_of("a,b\nb,c\nc,b") fails Mistake {
+    line_number: 3,
+    message: `equipment "b" is upstream of itself`,
+  }
+}
+
+test "columns are found by name, whatever their case, spacing and company" {
+  expect read_equipment("\u{feff}Kind, Parent ,EQUIPMENT\r\nolt, ,\"North, 1\"\r\n").pieces
+    == [Piece { name: "North, 1", parent: none }]
+}
+
+test "a file has to be CSV with the right columns, even if it has no rows" {
+  expect read_equipment("equipment\n") fails Mistake {
+    line_number: 1,
+    message: `there's no "parent" column`,
+  }
+
+  expect read_equipment("") fails Mistake {
+    line_number: 1,
+    message: `there's no "equipment" column`,
+  }
+
+  expect equipment_of("a,\n\"b,") fails Mistake { line_number: 3, message: "a quote isn't closed" }
+}
+
+test "a line has a place and a piece of equipment" {
+  point = Position { latitude: 51.5000001, longitude: -180 }.point()
+  expect network_of("a,51.50000009999,-180,pole").lines == [Line { name: "a", point, piece: 1 }]
+  expect network_of("a,0,0,mast") fails Mistake {
+    line_number: 2,
+    message: `unknown equipment "mast"`,
+  }
+
+  expect network_of("a,0,0,pole\na,1,1,pole") fails Mistake {
+    line_number: 3,
+    message: `line "a" is listed twice`,
+  }
+}
+
+test "a place has to be on the earth" {
+  place = each("90.1,0", "0,-180.1", "nan,0", "0,inf", "1e300,0", ",0", "north,0")
+  expect network_of("a,{place},pole") fails Mistake { line_number: 2, .. }
+}
+
+test "a report's time may have any offset, but needs one" {
+  expect reports_of("r,1970-01-01T01:01:00+01:00,b")
+    == [Report { name: "r", time: Moment.epoch() + 1m, line: 1 }]
+  expect reports_of("r,2027-01-08T09:30:00,b") fails Mistake { line_number: 2, .. }
+}
+
+test "a report needs a name of its own and a known line" {
+  expect reports_of("r,2027-01-08T09:30:00Z,c") fails Mistake {
+    line_number: 2,
+    message: `unknown line "c"`,
+  }
+
+  expect reports_of("r,2027-01-08T09:30:00Z,a\nr,2027-01-08T09:31:00Z,b") fails Mistake {
+    line_number: 3,
+    message: `report "r" is listed twice`,
+  }
+}
