@@ -1,0 +1,167 @@
+// Decides which reports are neighbors, and which have a crowd around them.
+import ./geo { Point, are_within }
+import ./grid { Grid, Radius }
+import ./network { Line, Report }
+
+pub type Window = Duration where it >= 0s, "can't be negative"
+pub type CrowdSize = Int where it >= 2  // One line is never a crowd.
+pub type Percent = Decimal(2) where 0 <= it <= 100
+
+const whole = 10_000  // 100%, in the units of a Percent.
+
+pub data Thresholds { radius: Radius, window: Window, min_lines: CrowdSize, share: Percent }
+
+// Whether this many lines are a crowd in a neighborhood of this many subscribers.
+pub spec fn Thresholds.is_crowd(self, lines: Int, subscribers: Int) -> Bool {
+  lines >= @min_lines and lines * whole >= subscribers * @share.units
+}
+
+fn Thresholds.required_lines(self, subscribers: Size) -> Int {
+  claim @is_crowd(result, subscribers) and not @is_crowd(result - 1, subscribers)
+
+  max(@min_lines, (subscribers * @share.units).ceil_div(whole))
+}
+
+// Where subscribers are denser, it never takes fewer lines to make a crowd.
+pub proof fn density_raises_the_bar(
+  thresholds: Thresholds,
+  lines: Size,
+  sparse: Size,
+  dense: Size,
+) {
+  require sparse <= dense
+  claim if thresholds.is_crowd(lines, dense) { thresholds.is_crowd(lines, sparse) }
+}
+
+// Reports are referred to by their index here.
+pub type Neighborhoods {
+  pub readonly reports: List<Report>,
+  pub readonly thresholds: Thresholds,
+  subscribers: Grid,  // A point for each line.
+  callers: Grid,      // A point for each report.
+}
+  claim @subscribers.radius == @thresholds.radius and @callers.radius == @thresholds.radius
+  claim @callers.points.size == @reports.size
+  claim every index, report in @reports {
+    report.line < @subscribers.points.size
+      and @callers.points.get(index) == @subscribers.points[report.line]
+  }
+  // The reports are in order of time, so those in any window are a range of indexes.
+  claim every j in 0..@reports.size {
+    every i in 0..j { @reports[i].time <= @reports[j].time }
+  }
+
+pub fn Neighborhoods.new(
+  lines: [Line],
+  reports: [Report],
+  thresholds: Thresholds,
+) -> Neighborhoods {
+  require every report in reports { report.line < lines.size }
+  claim result.reports == reports.sorted() and result.thresholds == thresholds
+  claim result.subscribers.points == lines.map(line => line.point)
+
+  in_order = reports.sorted()
+  Neighborhoods {
+    subscribers: Grid.new(lines.map(line => line.point), thresholds.radius),
+    callers: Grid.new(in_order.map(report => lines[report.line].point), thresholds.radius),
+    reports: in_order,
+    thresholds,
+  }
+}
+
+// Two reports are neighbors if they're close in both place and time. Each is its own neighbor.
+pub spec fn Neighborhoods.are_neighbors(self, a: Int, b: Int) -> Bool {
+  0 <= a < @reports.size
+    and 0 <= b < @reports.size
+    and are_within(@callers.points[a], @callers.points[b], @thresholds.radius)
+    and (@reports[a].time.micros() - @reports[b].time.micros()).abs() <= @thresholds.window.micros()
+}
+
+pub fn Neighborhoods.neighbors(self, at: Size) -> List<Size> {
+  require at < @reports.size
+  claim every other in result { other < @reports.size and @are_neighbors(at, other) }
+  claim every other in 0..@reports.size {
+    if @are_neighbors(at, other) { result.has(other) }
+  }
+
+  now = @reports[at].time.micros()
+  window = @thresholds.window.micros()
+  start = @reports.partition_point(report => now - report.time.micros() > window)
+  end = @reports.partition_point(report => report.time.micros() - now <= window)
+  @callers.near(@callers.points[at], start, end)
+}
+
+// Whether any of a report's neighbors is about this line. It makes no difference how many are.
+spec fn Neighborhoods.is_reported_near(self, at: Int, line: Int) -> Bool {
+  any other, report in @reports { report.line == line and @are_neighbors(at, other) }
+}
+
+// Whether this line is within the radius of a report, reported or not.
+spec fn Neighborhoods.is_near(self, at: Int, line: Int) -> Bool {
+  @callers.points.get(at) is some(center)
+    and @subscribers.points.get(line) is some(point)
+    and are_within(center, point, @thresholds.radius)
+}
+
+// DBSCAN calls a report with a crowd around it a core point.
+pub spec fn Neighborhoods.is_core(self, at: Int) -> Bool {
+  opaque
+
+  lines = range_list(0, @subscribers.points.size)
+  @thresholds.is_crowd(
+    lines.count(line => @is_reported_near(at, line)),
+    lines.count(line => @is_near(at, line)),
+  )
+}
+
+fn Neighborhoods.count_subscribers(self, at: Size) -> Size {
+  require at < @reports.size
+  claim result == range_list(0, @subscribers.points.size).count(line => @is_near(at, line))
+
+  found = @subscribers.near(@callers.points[at], 0, @subscribers.points.size)
+  proof size_is_count(found, @subscribers.points.size, line => @is_near(at, line))
+  found.size
+}
+
+fn Neighborhoods.count_reported_lines(self, at: Size) -> Size {
+  require at < @reports.size
+  claim result == range_list(0, @subscribers.points.size).count(line => @is_reported_near(at, line))
+
+  neighbors = @neighbors(at)
+  lines = Set.of(neighbors.map(other => @reports[other].line))
+  prove every other in neighbors { lines.has(@reports[other].line) }
+  prove every line in 0..@subscribers.points.size { lines.has(line) == @is_reported_near(at, line) }
+  proof size_is_count(lines.keys(), @subscribers.points.size, line => @is_reported_near(at, line))
+  lines.size
+}
+
+// A list that has each wanted line once, and nothing else, is as long as there are wanted lines.
+proof fn size_is_count(found: [Size], total: Size, is_wanted: fn(Int) -> Bool) {
+  require found.all_distinct(line => line), every line in found { line < total }
+  require every line in 0..total { found.has(line) == is_wanted(line) }
+  claim found.size == range_list(0, total).count(is_wanted)
+
+  counts_agree_below(found, total, is_wanted)
+}
+
+proof fn counts_agree_below(found: [Size], end: Size, is_wanted: fn(Int) -> Bool) {
+  require found.all_distinct(line => line)
+  require every line in 0..end { found.has(line) == is_wanted(line) }
+  claim found.count(line => line < end) == range_list(0, end).count(is_wanted)
+
+  if end > 0 {
+    last: Size = end - 1
+    counts_agree_below(found, last, is_wanted)
+    prove found.count(line => line < end) == found.count(line => line < last) + found.count_of(last)
+    prove found.count_of(last) == if is_wanted(last) { 1 } else { 0 }
+  }
+}
+
+pub fn Neighborhoods.has_crowd(self, at: Size) -> Bool {
+  require at < @reports.size
+  claim result == @is_core(at)
+
+  // Most reports fail the first test, which saves counting the subscribers around them.
+  lines = @count_reported_lines(at)
+  lines >= @thresholds.min_lines and lines >= @thresholds.required_lines(@count_subscribers(at))
+}
