@@ -1,5 +1,5 @@
 // Decides which reports are neighbors, and which have a crowd around them.
-import ./geo { Point, are_within }
+import ./geo { Point, are_within, squared_distance }
 import ./grid { Grid, Radius }
 import ./network { Line, Report }
 
@@ -89,6 +89,14 @@ pub fn Neighborhoods.neighbors(self, at: Size) -> List<Size> {
   start = @reports.partition_point(report => now - report.time.micros() > window)
   end = @reports.partition_point(report => report.time.micros() - now <= window)
   @callers.near(@callers.points[at], start, end)
+}
+
+// How far apart two reports are, for comparing: first in place, and then in time.
+pub fn Neighborhoods.separation(self, a: Size, b: Size) -> (Int, Int) {
+  require a < @reports.size, b < @reports.size
+
+  delay = @reports[a].time.micros() - @reports[b].time.micros()
+  (squared_distance(@callers.points[a], @callers.points[b]), delay.abs())
 }
 
 // Whether any of a report's neighbors is about this line. It makes no difference how many are.

@@ -1,0 +1,191 @@
+// DBSCAN. Core reports that are neighbors grow into one cluster. Any other report joins the cluster
+// of its nearest core neighbor, or is noise if it has none.
+import ./crowds { Neighborhoods }
+
+// A cluster's label is the index of its first core report. Noise has none.
+pub type Label = Size
+
+pub spec fn are_linked(nearby: Neighborhoods, a: Int, b: Int) -> Bool {
+  nearby.are_neighbors(a, b) and nearby.is_core(a) and nearby.is_core(b)
+}
+
+// Whether a chain of links joins two reports: however the reports are divided into two sides with
+// no link between them, these two are on the same side.
+pub spec fn are_chained(nearby: Neighborhoods, a: Int, b: Int) -> Bool {
+  opaque
+
+  every sides: List<Bool> {
+    if sides.size == nearby.reports.size and keeps_links(nearby, sides) {
+      sides.get(a) == sides.get(b)
+    }
+  }
+}
+
+// Reports that are linked have the same value in `groups`.
+pub spec fn keeps_links<T: Exact>(nearby: Neighborhoods, groups: [T]) -> Bool {
+  every a in 0..groups.size {
+    every b in 0..groups.size {
+      if are_linked(nearby, a, b) { groups[a] == groups[b] }
+    }
+  }
+}
+
+// Only core reports have labels, and each is chained to the report that its label names.
+spec fn are_earned(nearby: Neighborhoods, labels: [Label?]) -> Bool {
+  labels.size == nearby.reports.size and every at in 0..labels.size {
+    if labels[at] is some(seed) {
+      seed < labels.size and nearby.is_core(at) and are_chained(nearby, seed, at)
+    }
+  }
+}
+
+spec fn marks_cores(nearby: Neighborhoods, is_core: [Bool]) -> Bool {
+  is_core.size == nearby.reports.size
+    and every at in 0..is_core.size { is_core[at] == nearby.is_core(at) }
+}
+
+proof fn chain_starts(nearby: Neighborhoods, seed: Int) { claim are_chained(nearby, seed, seed) }
+
+proof fn chain_grows(nearby: Neighborhoods, seed: Int, end: Int, next: Int) {
+  require are_chained(nearby, seed, end), are_linked(nearby, end, next)
+  claim are_chained(nearby, seed, next)
+}
+
+// Gives the seed's label to every core report that's chained to it.
+fn grow(nearby: Neighborhoods, is_core: [Bool], edit labels: List<Label?>, seed: Size) {
+  proved require marks_cores(nearby, is_core),
+    are_earned(nearby, labels),
+    keeps_links(nearby, labels)
+  proved require seed < labels.size and is_core[seed] and labels[seed] is none
+  claim are_earned(nearby, labels) and keeps_links(nearby, labels)
+  claim every at in 0..labels.size {
+    if at == seed or (old labels)[at] is not none { labels[at] is not none }
+  }
+
+  proof chain_starts(nearby, seed)
+  labels[seed] = seed
+  var pending: List<Size> = [seed]
+  while pending.pop() is some(current) {
+    invariant is_growing(nearby, old labels, labels, seed, pending)
+    invariant is_finished_except(nearby, labels, seed, pending, -1)
+
+    neighbors = nearby.neighbors(current)
+    for done, next in neighbors {
+      invariant is_growing(nearby, old labels, labels, seed, pending) and labels[current] == seed
+      invariant is_finished_except(nearby, labels, seed, pending, current)
+      invariant every other in neighbors[..done] {
+        if is_core[other] { labels[other] is not none }
+      }
+
+      if is_core[next] and labels[next] is none {
+        proof chain_grows(nearby, seed, current, next)
+        labels[next] = seed
+        pending.push(next)
+      }
+    }
+  }
+}
+
+// The only change since `before` is that the seed, the pending reports and perhaps others have been
+// given the seed's label.
+spec fn is_growing(
+  nearby: Neighborhoods,
+  before: [Label?],
+  labels: [Label?],
+  seed: Size,
+  pending: [Size],
+) -> Bool {
+  are_earned(nearby, labels)
+    and labels.size == before.size
+    and seed < labels.size
+    and labels[seed] == seed
+    and (every at in pending { at < labels.size and labels[at] == seed })
+    and every at in 0..labels.size {
+      labels[at] == before[at] or (before[at] is none and labels[at] == seed)
+    }
+}
+
+// Every link from the seed's cluster leads to a labeled report, apart from those yet to be
+// followed.
+spec fn is_finished_except(
+  nearby: Neighborhoods,
+  labels: [Label?],
+  seed: Size,
+  pending: [Size],
+  current: Int,
+) -> Bool {
+  every a in 0..labels.size {
+    every b in 0..labels.size {
+      if labels[a] == seed and are_linked(nearby, a, b) and labels[b] is none {
+        a == current or any at in pending { at == a }
+      }
+    }
+  }
+}
+
+fn label_cores(nearby: Neighborhoods, is_core: [Bool]) -> List<Label?> {
+  proved require marks_cores(nearby, is_core)
+  claim are_earned(nearby, result) and keeps_links(nearby, result)
+  claim every at in 0..result.size {
+    if is_core[at] { result[at] is not none }
+  }
+
+  var labels: List<Label?> = List.filled(is_core.size, none)
+  for seed in 0..is_core.size {
+    invariant are_earned(nearby, labels) and keeps_links(nearby, labels)
+    invariant every at in 0..seed {
+      if is_core[at] { labels[at] is not none }
+    }
+
+    if is_core[seed] and labels[seed] is none { grow(nearby, is_core, edit labels, seed) }
+  }
+
+  labels
+}
+
+// The core report whose cluster this report belongs to. Textbook DBSCAN gives a report on the edge
+// of two clusters to whichever reaches it first, but here it goes to the nearer.
+fn anchor(nearby: Neighborhoods, is_core: [Bool], at: Size) -> Size? {
+  proved require marks_cores(nearby, is_core), at < is_core.size
+  claim if is_core[at] { result == at }
+  claim if result is some(core) { nearby.are_neighbors(at, core) and is_core[core] }
+  claim every core in 0..is_core.size {
+    if is_core[core] and nearby.are_neighbors(at, core) { result is not none }
+  }
+
+  if is_core[at] { return at }
+  nearby.neighbors(at)
+    .filter(other => is_core[other])
+    .min_by(core => (nearby.separation(at, core), core))
+}
+
+// Returns each report's label.
+pub fn cluster(nearby: Neighborhoods) -> List<Label?> {
+  claim result.size == nearby.reports.size
+
+  // A report is noise only if no core report is its neighbor.
+  claim every at in 0..result.size {
+    every core in 0..result.size {
+      if nearby.is_core(core) and nearby.are_neighbors(at, core) { result[at] is not none }
+    }
+  }
+
+  // Crowds that touch are one cluster.
+  claim keeps_links(nearby, result)
+
+  // Nothing else is merged: each member is next to a core report that's chained to the first.
+  claim every at in 0..result.size {
+    if result[at] is some(seed) {
+      seed < result.size and any core in 0..result.size {
+        nearby.are_neighbors(at, core)
+          and nearby.is_core(core)
+          and result[core] == seed
+          and are_chained(nearby, seed, core)
+      }
+    }
+  }
+
+  is_core = List.filled_by(nearby.reports.size, at => nearby.has_crowd(at))
+  labels = label_cores(nearby, is_core)
+  List.filled_by(labels.size, at => labels[try anchor(nearby, is_core, at)])
+}
