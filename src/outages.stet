@@ -1,0 +1,159 @@
+// Sorts the reports into shared outages and isolated problems, and describes each outage.
+import ./crowds { Neighborhoods, Thresholds }
+import ./dbscan { Label }
+import ./geo { Circle }
+import ./network { Network, Report }
+
+pub data Outage {
+  reports: List<Report>,  // In order of time.
+  line_count: Size,
+  start: Moment,
+  area: Circle,
+  piece: Size?,  // The nearest equipment that the lines share.
+}
+
+// Both lists are in order of time.
+pub data Findings { outages: List<Outage>, isolated: List<Report> }
+
+pub spec fn serves_all(network: Network, piece: Int, reports: [Report]) -> Bool {
+  every report in reports {
+    network.lines.get(report.line) is some(line) and network.equipment.serves(piece, line.piece)
+  }
+}
+
+// The equipment that's named serves every line. If any other piece does too, it's farther up.
+pub spec fn Outage.names_nearest_piece(self, network: Network) -> Bool {
+  (if @piece is some(named) { serves_all(network, named, @reports) })
+    and every piece in 0..network.equipment.pieces.size {
+      if serves_all(network, piece, @reports) {
+        @piece is some(named) and network.equipment.serves(piece, named)
+      }
+    }
+}
+
+pub spec fn Outage.starts_at_first_report(self) -> Bool {
+  (any report in @reports { report.time == @start })
+    and every report in @reports { report.time >= @start }
+}
+
+pub spec fn Outage.covers_its_lines(self, network: Network) -> Bool {
+  every report in @reports {
+    network.lines.get(report.line) is some(line) and @area.covers(line.point)
+  }
+}
+
+pub spec fn Outage.is_accurate(self, network: Network) -> Bool {
+  @names_nearest_piece(network) and @starts_at_first_report() and @covers_its_lines(network)
+}
+
+pub spec fn Outage.is_shared(self) -> Bool {
+  any a in @reports {
+    any b in @reports { a.line != b.line }
+  }
+}
+
+fn has_several_lines(reports: [Report]) -> Bool {
+  reports.any(report => report.line != reports[0].line)
+}
+
+fn Outage.of(network: Network, take reports: List<Report>) -> Outage {
+  require not reports.is_empty()
+  claim result.reports == old reports and result.is_accurate(network)
+
+  // Each line is taken once, so that repeat calls don't pull the area toward it.
+  lines = Set.of(reports.map(report => report.line)).keys()
+  prove every report in reports { lines.has(report.line) }
+  prove every line in lines {
+    any report in reports { report.line == line }
+  }
+
+  Outage {
+    line_count: lines.size,
+    start: reports.map(report => report.time).min() else panic("there's a report"),
+    area: Circle.around(lines.map(line => network.lines[line].point)),
+    piece: network.equipment.nearest_common(lines.map(line => network.lines[line].piece)),
+    reports,
+  }
+}
+
+// The reports that have each label. The groups are in the order of their first reports.
+fn group_by_label(reports: [Report], labels: [Label?]) -> Map<Label?, List<Report>> {
+  require labels.size == reports.size
+  claim every report: Report {
+    result.values().sum(group => group.count_of(report)) == reports.count_of(report)
+  }
+
+  var groups = Map<Label?, List<Report>>()
+  for at, label in labels {
+    invariant every report: Report {
+      groups.values().sum(group => group.count_of(report)) == reports[..at].count_of(report)
+    }
+
+    groups.get_or_insert(label, []).push(reports[at])
+  }
+
+  groups
+}
+
+pub spec fn Findings.times_listed(self, report: Report) -> Int {
+  @outages.sum(outage => outage.reports.count_of(report)) + @isolated.count_of(report)
+}
+
+fn Findings.of(network: Network, nearby: Neighborhoods) -> Findings {
+  claim every report: Report {
+    result.times_listed(report) == nearby.reports.count_of(report)
+  }
+
+  claim every outage in result.outages { outage.is_accurate(network) and outage.is_shared() }
+
+  groups = group_by_label(nearby.reports, dbscan.cluster(nearby)).entry_list()
+  var findings = Findings { outages: [], isolated: [] }
+  for at, group in groups {
+    invariant every report: Report {
+      findings.times_listed(report) == groups[..at].sum(done => done.value.count_of(report))
+    }
+
+    invariant every outage in findings.outages {
+      outage.is_accurate(network) and outage.is_shared()
+    }
+
+    // A cluster can be left with one line, if the rest of its crowd is nearer to other clusters.
+    if group.key is not none and has_several_lines(group.value) {
+      findings.outages.push(Outage.of(network, group.value))
+    } else {
+      findings.isolated.extend(group.value)
+    }
+  }
+
+  findings.isolated.sort()
+  findings
+}
+
+pub fn find(network: Network, reports: [Report], thresholds: Thresholds) -> Findings {
+  require every report in reports { report.line < network.lines.size }
+
+  // Every report is in exactly one outage or is isolated, and none is made up.
+  claim every report: Report { result.times_listed(report) == reports.count_of(report) }
+
+  // Each outage has the right equipment and start, and an area that leaves none of its lines out.
+  claim every outage in result.outages { outage.is_accurate(network) }
+
+  // One household alone is never an outage.
+  claim every outage in result.outages { outage.is_shared() }
+
+  Findings.of(network, Neighborhoods.new(network.lines, reports, thresholds))
+}
+
+// The order in which the reports arrive never changes the answer.
+pub proof fn order_is_ignored(network: Network, a: [Report], b: [Report], thresholds: Thresholds) {
+  require is_permutation(a, b), every report in a { report.line < network.lines.size }
+  claim if find(network, a, thresholds) returns first {
+    if find(network, b, thresholds) returns second { first == second }
+  }
+
+  prove a.sorted() == b.sorted()
+  prove identical(
+    Neighborhoods.new(network.lines, a, thresholds),
+    Neighborhoods.new(network.lines, b, thresholds),
+  )
+}

@@ -1,0 +1,40 @@
+import ./equipment { Equipment }
+import ./geo { Position }
+import ./street { call, lines_at }
+
+const usual = Thresholds { radius: 100, window: 30m, min_lines: 3, share: 0 }
+
+fn network_at(distances: [Int]) -> Network {
+  var equipment = Equipment.new()
+  _ = equipment.add("cabinet", none)
+  Network { equipment, lines: lines_at(distances) }
+}
+
+test "an outage has all of its lines' calls, but counts and weighs each line once" {
+  calls = [call(2, 5), call(1, 6), call(0, 7), call(0, 8), call(0, 9)]
+  area = Circle { center: Position { latitude: 0, longitude: 0 }, radius: 50 }
+  outage = Outage { reports: calls, line_count: 3, start: Moment.epoch() + 5m, area, piece: 0 }
+  expect find(network_at([-50, 0, 50, 900]), calls.reversed() + [call(3, 6)], usual)
+    == Findings { outages: [outage], isolated: [call(3, 6)] }
+}
+
+test "the same lines can have two outages on one day" {
+  calls = [call(0, 0), call(1, 0), call(2, 0), call(0, 300), call(1, 300), call(2, 300)]
+  expect find(network_at([0, 0, 0]), calls, usual).outages.map(outage => outage.start)
+    == [Moment.epoch(), Moment.epoch() + 5h]
+}
+
+test "a line whose whole crowd went to other outages is isolated" {
+  // Line 0 is a core, with lines 1 and 2 on one side and 3 and 4 on the other. But each of those is
+  // nearer to a core of the outage on its own side.
+  network = network_at([0, -100, -100, 100, 100, -150, 150, -250, -250, 250, 250])
+  lone = [call(0, 0), call(0, 1)]
+  others = List.filled_by(10, at => call(at + 1, 0))
+  findings = find(network, lone + others, Thresholds { ..usual, min_lines: 5 })
+  expect findings.outages.map(outage => outage.line_count) == [5, 5]
+  expect findings.isolated == lone
+}
+
+test "no reports, no findings" {
+  expect find(network_at([]), [], usual) == Findings { outages: [], isolated: [] }
+}
