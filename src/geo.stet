@@ -11,8 +11,9 @@ pub type Latitude = Degrees where -90 <= it <= 90
 pub type Longitude = Degrees where -180 <= it <= 180
 pub data Position { latitude: Latitude, longitude: Longitude }
 
-// A distance in a straight line. No two points are farther apart than the upper limit.
-pub type Meters = Int where 0 <= it <= 30_000_000
+// A distance in a straight line.
+pub type Meters = Int where 0 <= it <= max_meters
+pub const max_meters = 30_000_000  // No two points are farther apart than this.
 
 // Centimeters from the earth's center, along one axis.
 pub type Coordinate = Int where -earth_radius_cm <= it <= earth_radius_cm

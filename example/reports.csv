@@ -1,0 +1,13 @@
+report,time,line
+R01,2027-01-08T07:15:00Z,L05
+R02,2027-01-08T09:02:00Z,L02
+R03,2027-01-08T09:04:00Z,L09
+R04,2027-01-08T09:06:00Z,L03
+R05,2027-01-08T09:11:00Z,L01
+R06,2027-01-08T09:12:00Z,L09
+R07,2027-01-08T09:19:00Z,L02
+R08,2027-01-08T09:20:00Z,L09
+R09,2027-01-08T09:41:00Z,L04
+R10,2027-01-08T14:30:00Z,L07
+R11,2027-01-08T14:38:00Z,L06
+R12,2027-01-08T14:55:00Z,L08

@@ -1,0 +1,56 @@
+// Writes the findings out.
+import printf
+import time { Timestamp }
+import unicode
+import ./geo { Circle, Degrees }
+import ./network { Network, Report }
+import ./outages { Findings, Outage }
+
+fn equipment_name(network: Network, outage: Outage) -> Text? {
+  network.equipment.pieces[try outage.piece].name
+}
+
+fn degrees_text(angle: Degrees) -> Text { angle.text().without_trailing_zeros() }
+
+fn area_text(area: Circle) -> Text {
+  center = "{degrees_text(area.center.latitude)}, {degrees_text(area.center.longitude)}"
+  "within {area.radius.with_commas()} m of {center}"
+}
+
+fn reports_text(network: Network, reports: [Report]) -> Text {
+  rows: List<List<Text>> = reports.map(report => [
+    report.name,
+    "{Timestamp.of(report.time)}",
+    network.lines[report.line].name,
+  ])
+  unicode.format_table(rows, []).lines().map(row => "    {row}\n").join("")
+}
+
+fn outage_text(network: Network, outage: Outage) -> Text {
+  equipment = equipment_name(network, outage) else "(none serves every line)"
+  var text = "  Start      {Timestamp.of(outage.start)}\n"
+  text += "  Area       {area_text(outage.area)}\n"
+  text += "  Equipment  {printf.replace_control_chars(equipment)}\n"
+  text += "  {outage.reports.size.with_commas()} reports about {outage.line_count.with_commas()} lines\n"
+  text + reports_text(network, outage.reports)
+}
+
+fn summary_text(findings: Findings) -> Text {
+  clustered = findings.outages.sum(outage => Int(outage.reports.size))
+  total = (clustered + findings.isolated.size).with_noun("report", "reports")
+  outages = findings.outages.size.with_noun("outage", "outages")
+  "{total}: {clustered.with_commas()} in {outages}, {findings.isolated.size.with_commas()} isolated\n"
+}
+
+pub fn as_text(network: Network, findings: Findings) -> Text {
+  var text = summary_text(findings)
+  for index, outage in findings.outages {
+    text += "\nOutage {index + 1}\n{outage_text(network, outage)}"
+  }
+
+  if not findings.isolated.is_empty() {
+    text += "\nIsolated\n{reports_text(network, findings.isolated)}"
+  }
+
+  text
+}
