@@ -19,6 +19,7 @@ data Options {
   window: Window = 30m,      // how long apart neighboring reports may be
   min_lines: CrowdSize = 3,  // the fewest lines that make a crowd
   share: Percent = 2,        // a crowd also needs this share of the subscribers in the radius
+  json: Bool,                // print JSON
 }
 
 Options is cli.Cli {
@@ -55,7 +56,12 @@ fn run(options: Options) {
   Options { radius, window, min_lines, share, .. } = options
   findings = outages.find(network, reports, Thresholds { radius, window, min_lines, share })
 
-  text = output.as_text(network, findings)
+  text = if options.json {
+    output.as_json(network, findings)
+  } else {
+    output.as_text(network, findings)
+  }
+
   io.with_stdout(add => add(text)) catch e {
     fail Failure { exit_code: write_failed, message: "the output is incomplete: {e}" }
   }

@@ -68,6 +68,26 @@ test "no equipment is named if one line is on another network" with scenarios {
   })
 }
 
+test "the findings as JSON" with scenarios {
+  reports = "report,time,line\na,2027-01-08T09:00:00Z,L06\nb,2027-01-08T10:01:00.5+01:00,L07\n"
+    + "c,2027-01-08T09:02:00Z,L09\n"
+  expected = `{"outages":[{"start":"2027-01-08T09:00:00Z",`
+    + `"area":{"latitude":50.7181000,"longitude":-3.5307500,"radius_meters":21},`
+    + `"equipment":"POLE-3","line_count":2,"reports":[`
+    + `{"report":"a","time":"2027-01-08T09:00:00Z","line":"L06"},`
+    + `{"report":"b","time":"2027-01-08T09:01:00.5Z","line":"L07"}]}],`
+    + `"isolated":[{"report":"c","time":"2027-01-08T09:02:00Z","line":"L09"}]}`
+    + "\n"
+  with_example(() => {
+    command = "{town} --json --min-lines 2"
+    expect run_command(command, input: reports) == CommandResult { stdout: expected }
+
+    write_file("equipment.csv", example_equipment + "MAST,\n")
+    write_file("lines.csv", example_lines.replace("-3.5305,POLE-3", "-3.5305,MAST"))
+    expect run_command(command, input: reports).stdout == expected.replace(`"POLE-3"`, "null")
+  })
+}
+
 test "names can't send control characters to the terminal" with scenarios {
   with_example(() => {
     write_file("equipment.csv", example_equipment.replace("CAB-", "CAB\u{1b}"))

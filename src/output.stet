@@ -1,8 +1,9 @@
-// Writes the findings out.
+// Writes the findings out, as text for people or as JSON for programs.
+import json { Json }
 import printf
 import time { Timestamp }
 import unicode
-import ./geo { Circle, Degrees }
+import ./geo { Circle, Degrees, Meters }
 import ./network { Network, Report }
 import ./outages { Findings, Outage }
 
@@ -53,4 +54,52 @@ pub fn as_text(network: Network, findings: Findings) -> Text {
   }
 
   text
+}
+
+data JsonReport { report: Text, time: Timestamp, line: Text }
+data JsonArea { latitude: Degrees, longitude: Degrees, radius_meters: Meters }
+
+data JsonOutage {
+  start: Timestamp,
+  area: JsonArea,
+  equipment: Text?,
+  line_count: Size,
+  reports: List<JsonReport>,
+}
+
+data JsonFindings { outages: List<JsonOutage>, isolated: List<JsonReport> }
+
+JsonOutage is Json { writes_null = true }
+JsonFindings is Json
+
+fn json_reports(network: Network, reports: [Report]) -> List<JsonReport> {
+  reports.map(report => JsonReport {
+    report: report.name,
+    time: Timestamp.of(report.time),
+    line: network.lines[report.line].name,
+  })
+}
+
+fn json_outage(network: Network, outage: Outage) -> JsonOutage {
+  Circle { center, radius } = outage.area
+  JsonOutage {
+    start: Timestamp.of(outage.start),
+    area: JsonArea {
+      latitude: center.latitude,
+      longitude: center.longitude,
+      radius_meters: radius,
+    },
+    equipment: equipment_name(network, outage),
+    line_count: outage.line_count,
+    reports: json_reports(network, outage.reports),
+  }
+}
+
+pub fn as_json(network: Network, findings: Findings) -> Text {
+  document = JsonFindings {
+    outages: findings.outages.map(outage => json_outage(network, outage)),
+    isolated: json_reports(network, findings.isolated),
+  }
+
+  json.encode(document) + "\n"
 }
