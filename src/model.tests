@@ -1,0 +1,170 @@
+// Compares `outages.find` with a slow, plain version of the rules, on small random towns.
+import random { Rng }
+import ./crowds { Percent, Thresholds }
+import ./equipment { Equipment }
+import ./geo { Point }
+import ./network { Line, Network, Report }
+import ./outages { Findings }
+
+// The town is flat, and in meters. `route` lists a home's equipment, from the nearest up.
+data Home { east: Int, north: Int, route: List<Size> }
+data Call { name: Text, minute: Int, home: Size }
+
+data Town {
+  homes: List<Home>,
+  calls: List<Call>,  // By time, and then by name.
+  radius: Int,
+  window: Int,
+  min_lines: Int,
+  percent: Int,
+}
+
+data Incident { calls: List<Text>, homes: Int, start: Int, piece: Size? }
+data Verdict { incidents: List<Incident>, isolated: List<Text> }
+
+// The route up from each piece. There are two trees.
+const routes: List<List<Size>> = [[0], [1, 0], [2, 1, 0], [3, 1, 0], [4, 0], [5, 4, 0], [6], [7, 6]]
+
+// Places and times are coarse, so that ties and exact limits are common.
+fn Town.random(edit rng: Rng) -> Town {
+  homes = List.filled_by(1 + rng.below(40), _ => {
+    block = rng.below(routes.size * 2)
+    Home { east: block * 50, north: rng.below(3) * 50, route: routes[block / 2] }
+  })
+
+  calls = List.filled_by(rng.below(60), n => Call {
+    name: "{n}",
+    minute: rng.below(6) * 10,
+    home: rng.below(homes.size),
+  })
+
+  Town {
+    homes,
+    calls: calls.sorted_by(call => (call.minute, call.name)),
+    radius: 50 + rng.below(3) * 25,
+    window: rng.below(4) * 10,
+    min_lines: 2 + rng.below(4),
+    percent: rng.below(4) * 20,
+  }
+}
+
+fn Home.distance_squared(self, other: Home) -> Int {
+  (@east - other.east).pow(2) + (@north - other.north).pow(2)
+}
+
+fn Town.gap(self, a: Call, b: Call) -> (Int, Int) {
+  (@homes[a.home].distance_squared(@homes[b.home]), (a.minute - b.minute).abs())
+}
+
+fn Town.are_close(self, a: Call, b: Call) -> Bool {
+  (place, time) = @gap(a, b)
+  place <= @radius.pow(2) and time <= @window
+}
+
+fn count_homes(calls: [Call]) -> Int { Set.of(calls.map(call => call.home)).size }
+
+fn Town.is_crowded(self, call: Call) -> Bool {
+  callers = count_homes(@calls.filter(other => @are_close(call, other)))
+  subscribers = @homes.count(home => home.distance_squared(@homes[call.home]) <= @radius.pow(2))
+  callers >= @min_lines and callers * 100 >= subscribers * @percent
+}
+
+// Each core call swallows every group so far that it's close to.
+fn Town.group(self, cores: [Call]) -> List<List<Call>> {
+  var groups = List<List<Call>>()
+  for core in cores {
+    touched = groups.filter(group => group.any(other => @are_close(core, other)))
+    groups.retain(group => not touched.has(group))
+    groups.push(touched.flatten() + [core])
+  }
+
+  groups
+}
+
+fn Town.nearest_core(self, cores: [Call], call: Call) -> Call? {
+  cores
+    .filter(core => @are_close(call, core))
+    .min_by(core => (@gap(call, core), core.minute, core.name))
+}
+
+fn Town.describe(self, calls: [Call]) -> Incident {
+  Incident {
+    calls: calls.map(call => call.name),
+    homes: count_homes(calls),
+    start: calls[0].minute,
+    piece: @homes[calls[0].home].route.first_where(
+      piece => calls.all(call => @homes[call.home].route.has(piece))
+    ),
+  }
+}
+
+fn Town.expected(self) -> Verdict {
+  cores = @calls.filter(call => @is_crowded(call))
+  clusters = @group(cores)
+    .map(
+      group => @calls.filter(call => @nearest_core(cores, call) is some(core) and group.has(core))
+    )
+    .filter(calls => count_homes(calls) > 1)
+    .sorted_by(calls => (calls[0].minute, calls[0].name))
+  clustered = clusters.flatten()
+  Verdict {
+    incidents: clusters.map(calls => @describe(calls)),
+    isolated: @calls.filter(call => not clustered.has(call)).map(call => call.name),
+  }
+}
+
+// Runs the real code, with the calls in a random order.
+fn Town.findings(self, edit rng: Rng) -> Findings {
+  var equipment = Equipment.new()
+  for route in routes { _ = equipment.add("", route.get(1)) }
+  lines = @homes.map(home => Line {
+    name: "",
+    point: Point { x: 637_100_880, y: home.east * 100, z: home.north * 100 },
+    piece: home.route[0],
+  })
+
+  var reports = @calls.map(call => Report {
+    name: call.name,
+    time: Moment.epoch() + 1m * call.minute,
+    line: call.home,
+  })
+
+  rng.shuffle(edit reports)
+  thresholds = Thresholds {
+    radius: @radius,
+    window: 1m * @window,
+    min_lines: @min_lines,
+    share: Percent.units(@percent * 100),
+  }
+
+  outages.find(Network { equipment, lines }, reports, thresholds)
+}
+
+fn Verdict.of(findings: Findings) -> Verdict {
+  incidents = findings.outages.map(outage => Incident {
+    calls: outage.reports.map(report => report.name),
+    homes: outage.line_count,
+    start: outage.start.seconds() / 60,
+    piece: outage.piece,
+  })
+
+  Verdict { incidents, isolated: findings.isolated.map(report => report.name) }
+}
+
+test "the findings match the model's, in any order" (seed: u64) {
+  var rng = random.new(seed)
+  town = Town.random(edit rng)
+  findings = town.findings(edit rng)
+  expect Verdict.of(findings) == town.expected()
+  expect town.findings(edit rng) == findings
+}
+
+test "a second call at the same time from every caller changes no outage" (seed: u64) {
+  var rng = random.new(seed)
+  town = Town.random(edit rng)
+  repeats = town.calls.map(call => Call { ..call, name: "{call.name} again" })
+  once = town.findings(edit rng).outages
+  twice = Town { ..town, calls: town.calls + repeats }.findings(edit rng).outages
+  expect twice.map(outage => (outage.start, outage.area, outage.piece, outage.line_count))
+    == once.map(outage => (outage.start, outage.area, outage.piece, outage.line_count))
+}
