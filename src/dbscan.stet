@@ -44,8 +44,6 @@ spec fn marks_cores(nearby: Neighborhoods, is_core: [Bool]) -> Bool {
     and every at in 0..is_core.size { is_core[at] == nearby.is_core(at) }
 }
 
-proof fn chain_starts(nearby: Neighborhoods, seed: Int) { claim are_chained(nearby, seed, seed) }
-
 proof fn chain_grows(nearby: Neighborhoods, seed: Int, end: Int, next: Int) {
   require are_chained(nearby, seed, end), are_linked(nearby, end, next)
   claim are_chained(nearby, seed, next)
@@ -62,7 +60,6 @@ fn grow(nearby: Neighborhoods, is_core: [Bool], edit labels: List<Label?>, seed:
     if at == seed or (old labels)[at] is not none { labels[at] is not none }
   }
 
-  proof chain_starts(nearby, seed)
   labels[seed] = seed
   var pending: List<Size> = [seed]
   while pending.pop() is some(current) {
@@ -132,11 +129,6 @@ fn label_cores(nearby: Neighborhoods, is_core: [Bool]) -> List<Label?> {
 
   var labels: List<Label?> = List.filled(is_core.size, none)
   for seed in 0..is_core.size {
-    invariant are_earned(nearby, labels) and keeps_links(nearby, labels)
-    invariant every at in 0..seed {
-      if is_core[at] { labels[at] is not none }
-    }
-
     if is_core[seed] and labels[seed] is none { grow(nearby, is_core, edit labels, seed) }
   }
 

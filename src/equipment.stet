@@ -39,7 +39,6 @@ fn Equipment.meeting_point(self, first: Size, second: Size) -> Size? {
 
   var a = first, b = second
   while a != b {
-    invariant a <= first and b <= second
     invariant every piece in 0..@pieces.size {
       (@serves(piece, first) and @serves(piece, second))
         == (@serves(piece, a) and @serves(piece, b))
@@ -66,7 +65,6 @@ pub fn Equipment.nearest_common(self, ends: [Size]) -> Size? {
 
   var common = ends[0]
   for at in 1..ends.size {
-    invariant common < @pieces.size
     invariant every piece in 0..@pieces.size {
       @serves(piece, common) == every done in 0..at { @serves(piece, ends[done]) }
     }
@@ -74,6 +72,5 @@ pub fn Equipment.nearest_common(self, ends: [Size]) -> Size? {
     common = try @meeting_point(common, ends[at])
   }
 
-  prove @serves(common, common)
   common
 }

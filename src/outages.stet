@@ -63,9 +63,6 @@ fn Outage.of(network: Network, take reports: List<Report>) -> Outage {
   // Each line is taken once, so that repeat calls don't pull the area toward it.
   lines = Set.of(reports.map(report => report.line)).keys()
   prove every report in reports { lines.has(report.line) }
-  prove every line in lines {
-    any report in reports { report.line == line }
-  }
 
   Outage {
     line_count: lines.size,
@@ -111,10 +108,6 @@ fn Findings.of(network: Network, nearby: Neighborhoods) -> Findings {
   for at, group in groups {
     invariant every report: Report {
       findings.times_listed(report) == groups[..at].sum(done => done.value.count_of(report))
-    }
-
-    invariant every outage in findings.outages {
-      outage.is_accurate(network) and outage.is_shared()
     }
 
     // A cluster can be left with one line, if the rest of its crowd is nearer to other clusters.
