@@ -9,6 +9,11 @@
 - **Is a cluster of one line an outage?** DBSCAN can leave one, when every other line in a report's
   crowd is nearer to some other cluster. Its reports are marked isolated here, so that nobody is sent
   to shared equipment for one household.
+- **Should one stray call be able to hide the equipment at fault?** Reports are grouped by place and
+  time alone, so an unrelated call from next to an outage joins it. As the spec requires, the equipment
+  must then serve that line too, so a piece farther up is named, or none. test/large.sh has a case.
+- **Should one bad row stop the run?** It does now, even a report about an unknown line, since that
+  report has no location, and leaving it out would break rule 1.
 
 ## Rules that must always hold
 1. Every report is in exactly one outage, or is marked isolated.
@@ -18,3 +23,14 @@
 5. Crowds that touch are one outage, and crowds that nothing links are never merged.
 6. Equipment is named only if it serves every line in the outage, and nothing nearer does.
 7. An outage starts at its first report, and its area covers every line in it.
+
+## Other rules
+- A report that's equally near two clusters joins the one nearer in time, then the one with the earlier
+  neighbor, and then the one whose neighbor's name sorts first.
+- The radius and the window include their ends.
+- Distances are straight lines between points on a spherical earth, so they can be off by about 0.5%.
+- An area is a circle around the middle of the outage's lines, each counted once, rounded up to a meter.
+- Outages are numbered by their start. Reports are listed by time and then name, and times print in UTC.
+- Names are case-sensitive, and spaces around them are dropped. A name that's empty, or listed twice in
+  its own file, is refused, and so is equipment that's unknown or upstream of itself.
+- Each piece of equipment has at most one parent, so a ring or a second feed can't be described.
