@@ -2,6 +2,7 @@
 import ./geo { Point, are_within, squared_distance }
 import ./grid { Grid, Radius }
 import ./network { Line, Report }
+import ./rules { Region }
 
 pub type Window = Duration where it >= 0s, "can't be negative"
 pub type CrowdSize = Int where it >= 2  // One line is never a crowd.
@@ -11,9 +12,10 @@ const whole = 10_000  // 100%, in the units of a Percent.
 
 pub data Thresholds { radius: Radius, window: Window, min_lines: CrowdSize, share: Percent }
 
-// Whether this many lines are a crowd in a neighborhood of this many subscribers.
+// Whether this many lines are a crowd in a neighborhood of this many subscribers. The share's
+// units are hundredths of a percent.
 pub spec fn Thresholds.is_crowd(self, lines: Int, subscribers: Int) -> Bool {
-  lines >= @min_lines and lines * whole >= subscribers * @share.units
+  lines >= @min_lines and lines * 100 * 100 >= subscribers * @share.units
 }
 
 fn Thresholds.required_lines(self, subscribers: Size) -> Int {
@@ -58,7 +60,7 @@ pub fn Neighborhoods.new(
 ) -> Neighborhoods {
   require every report in reports { report.line < lines.size }
   claim result.reports == reports.sorted() and result.thresholds == thresholds
-  claim result.subscribers.points == lines.map(line => line.point)
+  claim result.region() == Region.of(lines, reports, thresholds)
 
   in_order = reports.sorted()
   Neighborhoods {
@@ -69,12 +71,14 @@ pub fn Neighborhoods.new(
   }
 }
 
-// Two reports are neighbors if they're close in both place and time. Each is its own neighbor.
+pub spec fn Neighborhoods.region(self) -> Region {
+  Region { homes: @subscribers.points, reports: @reports, thresholds: @thresholds }
+}
+
 pub spec fn Neighborhoods.are_neighbors(self, a: Int, b: Int) -> Bool {
   0 <= a < @reports.size
     and 0 <= b < @reports.size
-    and are_within(@callers.points[a], @callers.points[b], @thresholds.radius)
-    and (@reports[a].time.micros() - @reports[b].time.micros()).abs() <= @thresholds.window.micros()
+    and @region().are_neighbors(@reports[a], @reports[b])
 }
 
 pub fn Neighborhoods.neighbors(self, at: Size) -> List<Size> {
@@ -99,47 +103,32 @@ pub fn Neighborhoods.separation(self, a: Size, b: Size) -> (Int, Int) {
   (squared_distance(@callers.points[a], @callers.points[b]), delay.abs())
 }
 
-// Whether any of a report's neighbors is about this line. It makes no difference how many are.
-spec fn Neighborhoods.is_reported_near(self, at: Int, line: Int) -> Bool {
-  any other, report in @reports { report.line == line and @are_neighbors(at, other) }
-}
-
-// Whether this line is within the radius of a report, reported or not.
-spec fn Neighborhoods.is_near(self, at: Int, line: Int) -> Bool {
-  @callers.points.get(at) is some(center)
-    and @subscribers.points.get(line) is some(point)
-    and are_within(center, point, @thresholds.radius)
-}
-
 // DBSCAN calls a report with a crowd around it a core point.
 pub spec fn Neighborhoods.is_core(self, at: Int) -> Bool {
-  opaque
-
-  lines = range_list(0, @subscribers.points.size)
-  @thresholds.is_crowd(
-    lines.count(line => @is_reported_near(at, line)),
-    lines.count(line => @is_near(at, line)),
-  )
+  0 <= at < @reports.size and @region().has_crowd(@reports[at])
 }
 
 fn Neighborhoods.count_subscribers(self, at: Size) -> Size {
   require at < @reports.size
-  claim result == range_list(0, @subscribers.points.size).count(line => @is_near(at, line))
+  claim result == @region().subscribers_near(@reports[at])
 
   found = @subscribers.near(@callers.points[at], 0, @subscribers.points.size)
-  proof size_is_count(found, @subscribers.points.size, line => @is_near(at, line))
+  spec report = @reports[at]
+  proof size_is_count(found, @subscribers.points.size, line => @region().is_near(report, line))
   found.size
 }
 
 fn Neighborhoods.count_reported_lines(self, at: Size) -> Size {
   require at < @reports.size
-  claim result == range_list(0, @subscribers.points.size).count(line => @is_reported_near(at, line))
+  claim result == @region().lines_reported_near(@reports[at])
 
   neighbors = @neighbors(at)
   lines = Set.of(neighbors.map(other => @reports[other].line))
+  spec report = @reports[at]
+  spec total = @subscribers.points.size
   prove every other in neighbors { lines.has(@reports[other].line) }
-  prove every line in 0..@subscribers.points.size { lines.has(line) == @is_reported_near(at, line) }
-  proof size_is_count(lines.keys(), @subscribers.points.size, line => @is_reported_near(at, line))
+  prove every line in 0..total { lines.has(line) == @region().is_reported_near(report, line) }
+  proof size_is_count(lines.keys(), total, line => @region().is_reported_near(report, line))
   lines.size
 }
 
