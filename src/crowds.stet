@@ -50,7 +50,9 @@ pub type Neighborhoods {
   }
   // The reports are in order of time, so those in any window are a range of indexes.
   claim every j in 0..@reports.size {
-    every i in 0..j { @reports[i].time <= @reports[j].time }
+    every i in 0..j {
+      @reports[i].time <= @reports[j].time and @reports[i] <= @reports[j]
+    }
   }
 
 pub fn Neighborhoods.new(
@@ -96,11 +98,24 @@ pub fn Neighborhoods.neighbors(self, at: Size) -> List<Size> {
 }
 
 // How far apart two reports are, for comparing: first in place, and then in time.
-pub fn Neighborhoods.separation(self, a: Size, b: Size) -> (Int, Int) {
+fn Neighborhoods.separation(self, a: Size, b: Size) -> (Int, Int) {
   require a < @reports.size, b < @reports.size
 
   delay = @reports[a].time.micros() - @reports[b].time.micros()
   (squared_distance(@callers.points[a], @callers.points[b]), delay.abs())
+}
+
+// The one of `others` that's nearest to a report.
+pub fn Neighborhoods.nearest(self, at: Size, others: [Size]) -> Size? {
+  proved require at < @reports.size, every other in others { other < @reports.size }
+  claim (result is none) == others.is_empty()
+  claim if result is some(best) {
+    others.has(best) and every other in others {
+      not @region().is_nearer(@reports[at], @reports[other], @reports[best])
+    }
+  }
+
+  others.min_by(other => (@separation(at, other), other))
 }
 
 // DBSCAN calls a report with a crowd around it a core point.

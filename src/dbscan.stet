@@ -1,6 +1,10 @@
 // DBSCAN. Core reports that are neighbors grow into one cluster. Any other report joins the cluster
 // of its nearest core neighbor, or is noise if it has none.
 import ./crowds { Neighborhoods }
+import ./network { Report }
+import ./rules { Region }
+
+part proofs/dbscan
 
 // A cluster's label is the index of its first core report. Noise has none.
 pub type Label = Size
@@ -9,16 +13,16 @@ pub spec fn are_linked(nearby: Neighborhoods, a: Int, b: Int) -> Bool {
   nearby.are_neighbors(a, b) and nearby.is_core(a) and nearby.is_core(b)
 }
 
-// Whether a chain of links joins two reports: however the reports are divided into two sides with
-// no link between them, these two are on the same side.
 pub spec fn are_chained(nearby: Neighborhoods, a: Int, b: Int) -> Bool {
-  opaque
+  0 <= a < nearby.reports.size
+    and 0 <= b < nearby.reports.size
+    and nearby.region().are_chained(nearby.reports[a], nearby.reports[b])
+}
 
-  every sides: List<Bool> {
-    if sides.size == nearby.reports.size and keeps_links(nearby, sides) {
-      sides.get(a) == sides.get(b)
-    }
-  }
+spec fn is_anchor(nearby: Neighborhoods, at: Int, core: Int) -> Bool {
+  0 <= at < nearby.reports.size
+    and 0 <= core < nearby.reports.size
+    and nearby.region().is_anchor(nearby.reports[at], nearby.reports[core])
 }
 
 // Reports that are linked have the same value in `groups`.
@@ -42,11 +46,6 @@ spec fn are_earned(nearby: Neighborhoods, labels: [Label?]) -> Bool {
 spec fn marks_cores(nearby: Neighborhoods, is_core: [Bool]) -> Bool {
   is_core.size == nearby.reports.size
     and every at in 0..is_core.size { is_core[at] == nearby.is_core(at) }
-}
-
-proof fn chain_grows(nearby: Neighborhoods, seed: Int, end: Int, next: Int) {
-  require are_chained(nearby, seed, end), are_linked(nearby, end, next)
-  claim are_chained(nearby, seed, next)
 }
 
 // Gives the seed's label to every core report that's chained to it.
@@ -141,19 +140,29 @@ fn anchor(nearby: Neighborhoods, is_core: [Bool], at: Size) -> Size? {
   proved require marks_cores(nearby, is_core), at < is_core.size
   claim if is_core[at] { result == at }
   claim if result is some(core) { nearby.are_neighbors(at, core) and is_core[core] }
+  claim if result is some(core) { is_anchor(nearby, at, core) }
   claim every core in 0..is_core.size {
     if is_core[core] and nearby.are_neighbors(at, core) { result is not none }
   }
 
   if is_core[at] { return at }
-  nearby.neighbors(at)
-    .filter(other => is_core[other])
-    .min_by(core => (nearby.separation(at, core), core))
+  nearby.nearest(at, nearby.neighbors(at).filter(other => is_core[other]))
+}
+
+// Two reports have the same label exactly when the rules put them in one cluster.
+pub spec fn follows_rules(region: Region, labels: [Label?]) -> Bool {
+  labels.size == region.reports.size and every a in 0..labels.size {
+    every b in 0..labels.size {
+      (labels[a] is not none and labels[a] == labels[b])
+        == region.share_cluster(region.reports[a], region.reports[b])
+    }
+  }
 }
 
 // Returns each report's label.
 pub fn cluster(nearby: Neighborhoods) -> List<Label?> {
   claim result.size == nearby.reports.size
+  claim follows_rules(nearby.region(), result)
 
   // A report is noise only if no core report is its neighbor.
   claim every at in 0..result.size {
@@ -179,5 +188,7 @@ pub fn cluster(nearby: Neighborhoods) -> List<Label?> {
 
   is_core = List.filled_by(nearby.reports.size, at => nearby.has_crowd(at))
   labels = label_cores(nearby, is_core)
-  List.filled_by(labels.size, at => labels[try anchor(nearby, is_core, at)])
+  clusters = List.filled_by(labels.size, at => labels[try anchor(nearby, is_core, at)])
+  proof anchors_decide_clusters(nearby, labels, clusters)
+  clusters
 }

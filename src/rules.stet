@@ -48,3 +48,59 @@ pub spec fn Region.has_crowd(self, report: Report) -> Bool {
 
   @thresholds.is_crowd(@lines_reported_near(report), @subscribers_near(report))
 }
+
+pub spec fn Region.are_linked(self, a: Report, b: Report) -> Bool {
+  @are_neighbors(a, b) and @has_crowd(a) and @has_crowd(b)
+}
+
+// No link leads into or out of `side`.
+pub spec fn Region.is_cut_off(self, side: [Report]) -> Bool {
+  every a in @reports {
+    every b in @reports {
+      if @are_linked(a, b) { side.has(a) == side.has(b) }
+    }
+  }
+}
+
+// Whether a chain of links joins two reports: however the reports are divided into two sides with
+// no link between them, these two are on the same side.
+pub spec fn Region.are_chained(self, a: Report, b: Report) -> Bool {
+  opaque
+
+  every side: List<Report> {
+    if @is_cut_off(side) { side.has(a) == side.has(b) }
+  }
+}
+
+// Whether `a` is nearer to the report than `b` is: in place, or else in time. In a tie, it's the
+// one that sorts first.
+pub spec fn Region.is_nearer(self, report: Report, a: Report, b: Report) -> Bool {
+  here = @homes.get(report.line) else return false
+  home_a = @homes.get(a.line) else return false
+  home_b = @homes.get(b.line) else return false
+  (to_a, to_b) = (squared_gap(here, home_a), squared_gap(here, home_b))
+  if to_a != to_b { return to_a < to_b }
+  if delay(report, a) != delay(report, b) { return delay(report, a) < delay(report, b) }
+  a < b
+}
+
+// Whether `core` decides the report's cluster. That's the report itself if it has a crowd, and
+// otherwise its nearest neighbor that has one.
+pub spec fn Region.is_anchor(self, report: Report, core: Report) -> Bool {
+  opaque
+
+  if @has_crowd(report) { return core == report }
+  @has_crowd(core) and @are_neighbors(report, core) and every other in @reports {
+    if @has_crowd(other) and @are_neighbors(report, other) { not @is_nearer(report, other, core) }
+  }
+}
+
+pub spec fn Region.share_cluster(self, a: Report, b: Report) -> Bool {
+  opaque
+
+  any first in @reports {
+    any second in @reports {
+      @is_anchor(a, first) and @is_anchor(b, second) and @are_chained(first, second)
+    }
+  }
+}
