@@ -3,6 +3,9 @@ import ./crowds { Neighborhoods, Thresholds }
 import ./dbscan { Label }
 import ./geo { Circle }
 import ./network { Network, Report }
+import ./rules { Region }
+
+part proofs/outages
 
 pub data Outage {
   reports: List<Report>,  // In order of time.
@@ -52,6 +55,25 @@ pub spec fn Outage.is_shared(self) -> Bool {
   }
 }
 
+// `members` is the whole of one cluster, and nothing else.
+pub spec fn is_cluster(region: Region, members: [Report]) -> Bool {
+  opaque
+
+  every a in members {
+    region.reports.has(a)
+      and every b in region.reports { members.has(b) == region.share_cluster(a, b) }
+  }
+}
+
+// The report is in no cluster, or in one that has no other line.
+pub spec fn is_alone(region: Region, report: Report) -> Bool {
+  opaque
+
+  every other in region.reports {
+    if region.share_cluster(report, other) { other.line == report.line }
+  }
+}
+
 fn has_several_lines(reports: [Report]) -> Bool {
   reports.any(report => report.line != reports[0].line)
 }
@@ -73,6 +95,17 @@ fn Outage.of(network: Network, take reports: List<Report>) -> Outage {
   }
 }
 
+// The reports that have this label, in order.
+spec fn labeled(reports: [Report], labels: [Label?], label: Label?) -> [Report] {
+  last = reports.last() else return []
+  earlier = labeled(reports[..reports.size - 1], labels, label)
+  if labels.get(reports.size - 1) is some(found) and found == label {
+    earlier + [last]
+  } else {
+    earlier
+  }
+}
+
 // The reports that have each label. The groups are in the order of their first reports.
 fn group_by_label(reports: [Report], labels: [Label?]) -> Map<Label?, List<Report>> {
   require labels.size == reports.size
@@ -80,10 +113,16 @@ fn group_by_label(reports: [Report], labels: [Label?]) -> Map<Label?, List<Repor
     result.values().sum(group => group.count_of(report)) == reports.count_of(report)
   }
 
+  claim every label, group in result { group == labeled(reports, labels, label) }
+
   var groups = Map<Label?, List<Report>>()
   for at, label in labels {
     invariant every report: Report {
       groups.values().sum(group => group.count_of(report)) == reports[..at].count_of(report)
+    }
+
+    invariant every key: Label? {
+      (groups.get(key) else []) == labeled(reports[..at], labels, key)
     }
 
     groups.get_or_insert(label, []).push(reports[at])
@@ -102,13 +141,21 @@ fn Findings.of(network: Network, nearby: Neighborhoods) -> Findings {
   }
 
   claim every outage in result.outages { outage.is_accurate(network) and outage.is_shared() }
+  claim every outage in result.outages { is_cluster(nearby.region(), outage.reports) }
+  claim every report in result.isolated { is_alone(nearby.region(), report) }
 
-  groups = group_by_label(nearby.reports, dbscan.cluster(nearby)).entry_list()
+  labels = dbscan.cluster(nearby)
+  groups = group_by_label(nearby.reports, labels).entry_list()
   var findings = Findings { outages: [], isolated: [] }
   for at, group in groups {
     invariant every report: Report {
       findings.times_listed(report) == groups[..at].sum(done => done.value.count_of(report))
     }
+
+    invariant every outage in findings.outages { is_cluster(nearby.region(), outage.reports) }
+    invariant every report in findings.isolated { is_alone(nearby.region(), report) }
+
+    proof label_is_cluster(nearby.region(), labels, group.key, group.value)
 
     // A cluster can be left with one line, if the rest of its crowd is nearer to other clusters.
     if group.key is not none and has_several_lines(group.value) {
@@ -133,6 +180,13 @@ pub fn find(network: Network, reports: [Report], thresholds: Thresholds) -> Find
 
   // One household alone is never an outage.
   claim every outage in result.outages { outage.is_shared() }
+
+  // Each outage is exactly one of the clusters that the thresholds give.
+  spec region = Region.of(network.lines, reports, thresholds)
+  claim every outage in result.outages { is_cluster(region, outage.reports) }
+
+  // A report is isolated only if no other line shares its cluster.
+  claim every report in result.isolated { is_alone(region, report) }
 
   Findings.of(network, Neighborhoods.new(network.lines, reports, thresholds))
 }

@@ -1,0 +1,25 @@
+// Why the findings follow the rules.
+part of outages
+
+proof fn labeled_members(reports: [Report], labels: [Label?], label: Label?) {
+  require reports.size <= labels.size
+  claim every at, report in reports {
+    if labels[at] == label { labeled(reports, labels, label).has(report) }
+  }
+
+  claim every member in labeled(reports, labels, label) {
+    any at, report in reports { report == member and labels[at] == label }
+  }
+
+  if reports.size > 0 { labeled_members(reports[..reports.size - 1], labels, label) }
+}
+
+proof fn label_is_cluster(region: Region, labels: [Label?], label: Label?, members: [Report]) {
+  require dbscan.follows_rules(region, labels), members == labeled(region.reports, labels, label)
+  claim if label is not none { is_cluster(region, members) }
+  claim if label is none or every report in members { report.line == members[0].line } {
+    every report in members { is_alone(region, report) }
+  }
+
+  labeled_members(region.reports, labels, label)
+}
