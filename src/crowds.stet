@@ -148,7 +148,7 @@ fn Neighborhoods.count_reported_lines(self, at: Size) -> Size {
 }
 
 // A list that has each wanted line once, and nothing else, is as long as there are wanted lines.
-proof fn size_is_count(found: [Size], total: Size, is_wanted: fn(Int) -> Bool) {
+pub proof fn size_is_count(found: [Size], total: Size, is_wanted: fn(Int) -> Bool) {
   require found.all_distinct(line => line), every line in found { line < total }
   require every line in 0..total { found.has(line) == is_wanted(line) }
   claim found.size == range_list(0, total).count(is_wanted)

@@ -45,8 +45,19 @@ pub spec fn Outage.covers_its_lines(self, network: Network) -> Bool {
   }
 }
 
+pub spec fn Outage.counts_each_line_once(self, network: Network) -> Bool {
+  @line_count == range_list(0, network.lines.size).count(line => is_reported(@reports, line))
+}
+
+spec fn is_reported(reports: [Report], line: Int) -> Bool {
+  any report in reports { report.line == line }
+}
+
 pub spec fn Outage.is_accurate(self, network: Network) -> Bool {
-  @names_nearest_piece(network) and @starts_at_first_report() and @covers_its_lines(network)
+  @names_nearest_piece(network)
+    and @starts_at_first_report()
+    and @covers_its_lines(network)
+    and @counts_each_line_once(network)
 }
 
 pub spec fn Outage.is_shared(self) -> Bool {
@@ -79,12 +90,13 @@ fn has_several_lines(reports: [Report]) -> Bool {
 }
 
 fn Outage.of(network: Network, take reports: List<Report>) -> Outage {
-  require not reports.is_empty()
+  require not reports.is_empty(), every report in reports { report.line < network.lines.size }
   claim result.reports == old reports and result.is_accurate(network)
 
   // Each line is taken once, so that repeat calls don't pull the area toward it.
   lines = Set.of(reports.map(report => report.line)).keys()
   prove every report in reports { lines.has(report.line) }
+  proof crowds.size_is_count(lines, network.lines.size, line => is_reported(reports, line))
 
   Outage {
     line_count: lines.size,
@@ -114,6 +126,7 @@ fn group_by_label(reports: [Report], labels: [Label?]) -> Map<Label?, List<Repor
   }
 
   claim every label, group in result { group == labeled(reports, labels, label) }
+  claim if is_in_order(reports) { start_in_order(result.values()) }
 
   var groups = Map<Label?, List<Report>>()
   for at, label in labels {
@@ -125,6 +138,12 @@ fn group_by_label(reports: [Report], labels: [Label?]) -> Map<Label?, List<Repor
       (groups.get(key) else []) == labeled(reports[..at], labels, key)
     }
 
+    invariant every group in groups.values() {
+      not group.is_empty() and reports[..at].has(group[0])
+    }
+
+    invariant if is_in_order(reports) { start_in_order(groups.values()) }
+
     groups.get_or_insert(label, []).push(reports[at])
   }
 
@@ -135,6 +154,27 @@ pub spec fn Findings.times_listed(self, report: Report) -> Int {
   @outages.sum(outage => outage.reports.count_of(report)) + @isolated.count_of(report)
 }
 
+pub spec fn is_in_order(reports: [Report]) -> Bool {
+  every j in 0..reports.size {
+    every i in 0..j { reports[i] <= reports[j] }
+  }
+}
+
+// The groups are in the order of their first reports.
+pub spec fn start_in_order(groups: [List<Report>]) -> Bool {
+  every j in 0..groups.size {
+    every i in 0..j {
+      groups[i].first() is some(a) and groups[j].first() is some(b) and a <= b
+    }
+  }
+}
+
+pub spec fn Findings.are_in_order(self) -> Bool {
+  is_in_order(@isolated)
+    and start_in_order(@outages.map(outage => outage.reports))
+    and every outage in @outages { is_in_order(outage.reports) }
+}
+
 fn Findings.of(network: Network, nearby: Neighborhoods) -> Findings {
   claim every report: Report {
     result.times_listed(report) == nearby.reports.count_of(report)
@@ -143,6 +183,7 @@ fn Findings.of(network: Network, nearby: Neighborhoods) -> Findings {
   claim every outage in result.outages { outage.is_accurate(network) and outage.is_shared() }
   claim every outage in result.outages { is_cluster(nearby.region(), outage.reports) }
   claim every report in result.isolated { is_alone(nearby.region(), report) }
+  claim result.are_in_order()
 
   labels = dbscan.cluster(nearby)
   groups = group_by_label(nearby.reports, labels).entry_list()
@@ -154,7 +195,14 @@ fn Findings.of(network: Network, nearby: Neighborhoods) -> Findings {
 
     invariant every outage in findings.outages { is_cluster(nearby.region(), outage.reports) }
     invariant every report in findings.isolated { is_alone(nearby.region(), report) }
+    invariant every outage in findings.outages { is_in_order(outage.reports) }
+    invariant every outage in findings.outages {
+      any done in 0..at { outage.reports == groups[done].value }
+    }
 
+    invariant start_in_order(findings.outages.map(outage => outage.reports))
+
+    proof labeled_keeps_order(nearby.reports, labels, group.key)
     proof label_is_cluster(nearby.region(), labels, group.key, group.value)
 
     // A cluster can be left with one line, if the rest of its crowd is nearer to other clusters.
@@ -175,7 +223,7 @@ pub fn find(network: Network, reports: [Report], thresholds: Thresholds) -> Find
   // Every report is in exactly one outage or is isolated, and none is made up.
   claim every report: Report { result.times_listed(report) == reports.count_of(report) }
 
-  // Each outage has the right equipment and start, and an area that leaves none of its lines out.
+  // Each outage has the right equipment, start and count of lines, and an area that covers them.
   claim every outage in result.outages { outage.is_accurate(network) }
 
   // One household alone is never an outage.
@@ -187,6 +235,9 @@ pub fn find(network: Network, reports: [Report], thresholds: Thresholds) -> Find
 
   // A report is isolated only if no other line shares its cluster.
   claim every report in result.isolated { is_alone(region, report) }
+
+  // Outages are listed by their start, and reports by time and then name.
+  claim result.are_in_order()
 
   Findings.of(network, Neighborhoods.new(network.lines, reports, thresholds))
 }

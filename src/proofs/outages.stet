@@ -23,3 +23,13 @@ proof fn label_is_cluster(region: Region, labels: [Label?], label: Label?, membe
 
   labeled_members(region.reports, labels, label)
 }
+
+proof fn labeled_keeps_order(reports: [Report], labels: [Label?], label: Label?) {
+  require reports.size <= labels.size, is_in_order(reports)
+  claim is_in_order(labeled(reports, labels, label))
+
+  if reports.size > 0 {
+    labeled_keeps_order(reports[..reports.size - 1], labels, label)
+    labeled_members(reports[..reports.size - 1], labels, label)
+  }
+}
