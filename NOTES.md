@@ -9,6 +9,9 @@
 - **Is a cluster of one line an outage?** DBSCAN can leave one, when every other line in a report's
   crowd is nearer to some other cluster. Its reports are marked isolated here, so that nobody is sent
   to shared equipment for one household.
+- **May an outage have fewer lines than `--min-lines`?** It may now. It takes a full crowd to form one,
+  but a report at the crowd's edge goes to another outage if that's nearer, which can leave as few as
+  two lines. src/outages.tests has a case.
 - **Should one stray call be able to hide the equipment at fault?** Reports are grouped by place and
   time alone, so an unrelated call from next to an outage joins it. As the spec requires, the equipment
   must then serve that line too, so a piece farther up is named, or none. test/large.sh has a case.

@@ -35,6 +35,15 @@ test "a line whose whole crowd went to other outages is isolated" {
   expect findings.isolated == lone
 }
 
+test "an outage can be smaller than its crowd, if part of that is nearer to another" {
+  // Line 1 has a crowd with lines 0 and 2. But line 2 calls again, in a later outage that takes
+  // both of its calls.
+  early: List<Report> = [call(0, 0), call(1, 0)]
+  late: List<Report> = [call(2, 30), call(2, 60), call(3, 70), call(4, 70)]
+  findings = find(network_at([0, 100, 200, 300, 300]), early + late, usual)
+  expect findings.outages.map(outage => outage.reports) == [early, late]
+}
+
 test "no reports, no findings" {
   expect find(network_at([]), [], usual) == Findings { outages: [], isolated: [] }
 }
