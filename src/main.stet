@@ -9,6 +9,7 @@ import ./grid { Radius }
 import ./input
 import ./outages
 import ./output
+import ./sheet { Mistake }
 
 // Groups fault reports by place and time, to tell shared outages from isolated problems.
 data Options {
@@ -33,7 +34,7 @@ const write_failed = 3
 data Failure { exit_code: u8, message: Text }
 
 // Reads a file, or standard input if there's none, and parses it.
-fn load<T: Owned>(file: cli.File?, parse: fn(Str) -> T fails input.Mistake) -> T {
+fn load<T: Owned>(file: cli.File?, parse: fn(Str) -> T fails Mistake) -> T {
   name = if file is some(named) { named.text() } else { "standard input" }
   bytes = io.reader_or_stdin(file?.path()).read_all() catch e {
     fail Failure { exit_code: read_failed, message: "{e}" }

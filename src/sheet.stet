@@ -1,0 +1,86 @@
+// Reads the named columns of a CSV file, a row at a time.
+import csv
+
+// `line_number` is the line of the file, counted from 1.
+pub data Mistake { line_number: Int, message: Text }
+
+fn Mistake.of(error: csv.ParseError) -> Mistake {
+  Mistake { line_number: error.line, message: "{error.kind.message()}" }
+}
+
+pub data Cell { text: Str, line_number: Int }
+
+pub fn Cell.mistake(self, take message: Text) -> Mistake {
+  Mistake { line_number: @line_number, message }
+}
+
+// The rows below the header. Each has the cells under these headings, trimmed and in this order.
+pub spec fn rows_of(text: [u8], columns: [Str]) -> List<List<List<u8>>> {
+  opaque
+
+  all = csv.table_of(without_mark(text), ',')
+  header = all.first() else return []
+  all[1..].map(row => pick(row, positions_of(header, columns)))
+}
+
+// A byte order mark isn't part of the first heading.
+spec fn without_mark(text: [u8]) -> [u8] {
+  if text.starts_with("\u{feff}") { text[3..] } else { text }
+}
+
+spec fn positions_of(header: [List<u8>], columns: [Str]) -> List<Int> {
+  columns.map(column => header.find_where(name => name.trim().lower_ascii() == column) else -1)
+}
+
+spec fn pick(row: [List<u8>], positions: [Int]) -> List<List<u8>> {
+  positions.map(at => (row.get(at) else []).trim())
+}
+
+pub type Sheet { reader: csv.Reader, positions: List<Int> }
+  claim @reader.separator_byte() == ',' and not @reader.is_exact()
+
+pub spec fn Sheet.rows_left(self) -> List<List<List<u8>>> {
+  opaque
+
+  csv.table_of(@reader.remaining(), ',').map(row => pick(row, @positions))
+}
+
+pub spec fn Sheet.row(self) -> List<List<u8>> {
+  opaque
+
+  pick(@reader.row.map(cell => cell.bytes), @positions)
+}
+
+pub fn Sheet.open(text: Str, columns: [Str]) -> Sheet {
+  claim if succeeds { result.rows_left() == rows_of(text, columns) }
+
+  var reader = csv.named_reader(text, ',') catch e { fail Mistake.of(e) }
+  proof csv.table_splits_at_first_record(reader.names, without_mark(text), ',')
+  spec before = reader
+  reader.rename_columns(name => name.trim().lower_ascii()) catch e { fail Mistake.of(e) }
+  prove reader.remaining() == before.remaining()
+  prove reader.names.size == before.names.size
+  prove every at, name in before.names { reader.names[at] == name.trim().lower_ascii() }
+  positions = columns.map(column => reader.names.find(column)
+    else fail Mistake { line_number: reader.line, message: "there's no \"{column}\" column" })
+  prove if csv.table_of(without_mark(text), ',').first() is some(header) {
+    positions == positions_of(header, columns)
+  }
+
+  Sheet { reader, positions }
+}
+
+// Moves to the next row, or returns false if there's none.
+pub fn Sheet.next(edit self) -> Bool {
+  claim if succeeds and result { (old self).rows_left() == [@row()] + @rows_left() }
+  claim if succeeds and not result { (old self).rows_left().is_empty() }
+
+  @reader.next() catch e { fail Mistake.of(e) }
+}
+
+// A cell of the current row. `column` is an index into the columns that were asked for.
+pub fn Sheet.cell(self, column: Size) -> Cell {
+  claim column < @row().size and result.text == @row()[column]
+
+  Cell { text: @reader.row[@positions[column]].trim(), line_number: @reader.line }
+}
