@@ -1,15 +1,17 @@
 // Reads the three CSV files. Their rows may come in any order.
 import graph
 import time
-import ./equipment { Equipment }
-import ./geo { Degrees, Latitude, Longitude, Position }
+import ./equipment { Equipment, Piece }
+import ./geo { Degrees, Latitude, Longitude, Point, Position }
 import ./network { Line, Network, Report }
-import ./sheet { Cell, Mistake, Sheet }
+import ./sheet { Cell, Mistake, Sheet, rows_of }
 
 // The names of one kind of thing, numbered in the order that they were added.
 type Names { kind: Text, indexes: Map<Text, Size> = Map() }
 
 fn Names.of<T>(kind: Str, items: [T], name_of: fn(T) -> Text) -> Names {
+  claim every name, index in result.indexes { index < items.size and name_of(items[index]) == name }
+
   var names = Names { kind }
   for index, item in items { names.indexes[name_of(item)] = index }
   names
@@ -70,10 +72,10 @@ pub fn read_equipment(text: Str) -> Equipment {
 }
 
 // Exports often have more places than Degrees does, so this rounds.
-fn parse_degrees(text: Str) -> Degrees? { Degrees.from_float(try text.to_float(), :half_even) }
+fn parse_degrees(text: [u8]) -> Degrees? { Degrees.from_float(try text.to_float(), :half_even) }
 
-fn parse_latitude(text: Str) -> Latitude? { Latitude.of(try parse_degrees(text)) }
-fn parse_longitude(text: Str) -> Longitude? { Longitude.of(try parse_degrees(text)) }
+fn parse_latitude(text: [u8]) -> Latitude? { Latitude.of(try parse_degrees(text)) }
+fn parse_longitude(text: [u8]) -> Longitude? { Longitude.of(try parse_degrees(text)) }
 
 fn read_position(latitude: Cell, longitude: Cell) -> Position {
   Position {
@@ -84,11 +86,45 @@ fn read_position(latitude: Cell, longitude: Cell) -> Position {
   }
 }
 
+spec fn is_at(point: Point, north: [u8], east: [u8]) -> Bool {
+  max(north.size, east.size) <= Size.max_items()
+    and parse_latitude(north) is some(latitude)
+    and parse_longitude(east) is some(longitude)
+    and point == Position { latitude, longitude }.point()
+}
+
+spec fn is_line_of(row: [List<u8>], line: Line, pieces: [Piece]) -> Bool {
+  opaque
+
+  row is [name, latitude, longitude, piece_name]
+    and line.name == name
+    and is_at(line.point, latitude, longitude)
+    and pieces.get(line.piece) is some(piece)
+    and piece.name == piece_name
+}
+
 pub fn read_lines(text: Str, take equipment: Equipment) -> Network {
+  // Each row becomes one line, with that row's name, place and equipment.
+  spec rows = rows_of(text, ["line", "latitude", "longitude", "equipment"])
+  claim if succeeds {
+    result.equipment.pieces == (old equipment).pieces
+      and result.lines.size == rows.size
+      and every at, line in result.lines { is_line_of(rows[at], line, result.equipment.pieces) }
+  }
+
+  // No line is listed twice, so none can count twice toward a crowd.
+  claim if succeeds { result.lines.all_distinct(line => line.name) }
+
   pieces = Names.of("equipment", equipment.pieces, piece => piece.name)
   var names = Names { kind: "line" }, lines = List<Line>()
   var file = Sheet.open(text, ["line", "latitude", "longitude", "equipment"])
   while file.next() {
+    invariant lines.size <= rows.size and file.rows_left() == rows[lines.size..]
+    invariant every at, line in lines { is_line_of(rows[at], line, equipment.pieces) }
+    invariant lines.all_distinct(line => line.name)
+    invariant every line in lines { names.indexes.has(line.name) }
+
+    prove file.row() == rows[lines.size]
     name = file.cell(0)
     names.add(name)
     point = read_position(file.cell(1), file.cell(2)).point()
@@ -103,11 +139,37 @@ fn read_time(cell: Cell) -> Moment {
     else fail cell.mistake("time \"{cell.text}\" isn't a time such as 2027-01-08T09:30:00Z")
 }
 
+spec fn is_report_of(row: [List<u8>], report: Report, lines: [Line]) -> Bool {
+  opaque
+
+  row is [name, when, line_name]
+    and report.name == name
+    and time.parsed_timestamp(when) is some((seconds, nanos, _))
+    and report.time.micros() == seconds * 1_000_000 + nanos / 1000
+    and lines.get(report.line) is some(line)
+    and line.name == line_name
+}
+
 pub fn read_reports(text: Str, network: Network) -> List<Report> {
+  // Each row becomes one report, with that row's name, time and line.
+  spec rows = rows_of(text, ["report", "time", "line"])
+  claim if succeeds {
+    result.size == rows.size
+      and every at, report in result { is_report_of(rows[at], report, network.lines) }
+  }
+
+  claim if succeeds { result.all_distinct(report => report.name) }
+
   lines = Names.of("line", network.lines, line => line.name)
   var names = Names { kind: "report" }, reports = List<Report>()
   var file = Sheet.open(text, ["report", "time", "line"])
   while file.next() {
+    invariant reports.size <= rows.size and file.rows_left() == rows[reports.size..]
+    invariant every at, report in reports { is_report_of(rows[at], report, network.lines) }
+    invariant reports.all_distinct(report => report.name)
+    invariant every report in reports { names.indexes.has(report.name) }
+
+    prove file.row() == rows[reports.size]
     name = file.cell(0)
     names.add(name)
     reports.push(Report {

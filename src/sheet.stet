@@ -18,6 +18,8 @@ pub fn Cell.mistake(self, take message: Text) -> Mistake {
 pub spec fn rows_of(text: [u8], columns: [Str]) -> List<List<List<u8>>> {
   opaque
 
+  claim every row in result { row.size == columns.size }
+
   all = csv.table_of(without_mark(text), ',')
   header = all.first() else return []
   all[1..].map(row => pick(row, positions_of(header, columns)))
