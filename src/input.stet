@@ -33,6 +33,8 @@ data PieceRow { line_number: Int, name: Text, parent: Text }
 
 // The rows' indexes, with each piece after its parent.
 fn parents_first(rows: [PieceRow], names: Names) -> List<Int> {
+  claim if succeeds { is_permutation(result, range_list(0, rows.size)) }
+
   var feeds = List<(Int, Int)>()
   for index, row in rows {
     if row.parent.is_empty() { continue }
@@ -40,8 +42,14 @@ fn parents_first(rows: [PieceRow], names: Names) -> List<Int> {
     feeds.push((index, parent))
   }
 
-  match graph.dependency_order(List.filled_by(rows.size, index => Int(index)), feeds) {
-    :sorted(order) => order
+  indexes = List.filled_by(rows.size, index => Int(index))
+  match graph.dependency_order(indexes, feeds) {
+    :sorted(order) => {
+      // The library claims nothing about its answer, so this is checked.
+      if order.sorted() != indexes { panic("the order has each piece once") }
+      prove indexes == range_list(0, rows.size)
+      order
+    }
     :cycle(members) => {
       row = rows[members[0]]
       fail Mistake {
@@ -52,23 +60,82 @@ fn parents_first(rows: [PieceRow], names: Names) -> List<Int> {
   }
 }
 
-pub fn read_equipment(text: Str) -> Equipment {
-  var names = Names { kind: "equipment" }, rows = List<PieceRow>()
-  var file = Sheet.open(text, ["equipment", "parent"])
-  while file.next() {
-    (name, parent) = (file.cell(0), file.cell(1))
-    names.add(name)
-    rows.push(PieceRow { line_number: name.line_number, name: name.text, parent: parent.text })
+spec fn is_piece_of(row: [List<u8>], piece: Piece, pieces: [Piece]) -> Bool {
+  row is [name, parent_name] and piece.name == name and has_parent(piece, parent_name, pieces)
+}
+
+spec fn has_parent(piece: Piece, name: [u8], pieces: [Piece]) -> Bool {
+  if name.is_empty() { return piece.parent is none }
+  piece.parent is some(index) and pieces.get(index) is some(parent) and parent.name == name
+}
+
+// `order` has each row after its parent's.
+fn build_trees(rows: [PieceRow], order: [Int]) -> Equipment {
+  claim result.pieces.size == order.size
+  claim every at, piece in result.pieces {
+    rows.get(order[at]) is some(row)
+      and piece.name == row.name
+      and has_parent(piece, row.parent, result.pieces)
   }
 
   var equipment = Equipment.new(), added = Map<Text, Size>()
-  for index in parents_first(rows, names) {
+  for done, index in order {
+    invariant equipment.pieces.size == done
+    invariant every name, at in added { at < done and equipment.pieces[at].name == name }
+    invariant every at, piece in equipment.pieces {
+      rows.get(order[at]) is some(given)
+        and piece.name == given.name
+        and has_parent(piece, given.parent, equipment.pieces)
+    }
+
     row = rows[index]
     parent = if row.parent.is_empty() { none } else { some(added[row.parent]) }
     added[row.name] = equipment.add(row.name, parent)
   }
 
   equipment
+}
+
+pub fn read_equipment(text: Str) -> Equipment {
+  // Each row becomes one piece, with the parent that the row gives, and there are no others.
+  spec given = rows_of(text, ["equipment", "parent"])
+  claim if succeeds {
+    result.pieces.size == given.size and result.pieces.all_distinct(piece => piece.name)
+  }
+
+  claim if succeeds {
+    every row in given {
+      any piece in result.pieces { is_piece_of(row, piece, result.pieces) }
+    }
+  }
+
+  claim if succeeds {
+    every piece in result.pieces {
+      any row in given { is_piece_of(row, piece, result.pieces) }
+    }
+  }
+
+  var names = Names { kind: "equipment" }, rows = List<PieceRow>()
+  var file = Sheet.open(text, ["equipment", "parent"])
+  while file.next() {
+    invariant rows.size <= given.size and file.rows_left() == given[rows.size..]
+    invariant every at, row in rows { row.name == given[at][0] and row.parent == given[at][1] }
+    invariant rows.all_distinct(row => row.name)
+    invariant every row in rows { names.indexes.has(row.name) }
+
+    prove file.row() == given[rows.size]
+    (name, parent) = (file.cell(0), file.cell(1))
+    names.add(name)
+    rows.push(PieceRow { line_number: name.line_number, name: name.text, parent: parent.text })
+  }
+
+  order = parents_first(rows, names)
+  prove order.size == rows.size and order.all_distinct(index => index)
+  prove every index in 0..rows.size { order.has(index) } by {
+    prove range_list(0, rows.size)[index] == index
+  }
+
+  build_trees(rows, order)
 }
 
 // Exports often have more places than Degrees does, so this rounds.
