@@ -7,7 +7,14 @@ import ./geo { Circle, Degrees, Meters }
 import ./network { Network, Report }
 import ./outages { Findings, Outage }
 
+spec fn names_piece(name: Text?, network: Network, outage: Outage) -> Bool {
+  index = outage.piece else return name is none
+  network.equipment.pieces.get(index) is some(piece) and name == piece.name
+}
+
 fn equipment_name(network: Network, outage: Outage) -> Text? {
+  claim names_piece(result, network, outage)
+
   network.equipment.pieces[try outage.piece].name
 }
 
@@ -72,7 +79,36 @@ data JsonFindings { outages: List<JsonOutage>, isolated: List<JsonReport> }
 JsonOutage is Json { writes_null = true }
 JsonFindings is Json
 
+spec fn JsonReport.shows(self, network: Network, report: Report) -> Bool {
+  @report == report.name
+    and @time == Timestamp.of(report.time)
+    and network.lines.get(report.line) is some(line)
+    and @line == line.name
+}
+
+spec fn show_each(entries: [JsonReport], network: Network, reports: [Report]) -> Bool {
+  entries.size == reports.size and every at, entry in entries { entry.shows(network, reports[at]) }
+}
+
+spec fn JsonOutage.shows(self, network: Network, outage: Outage) -> Bool {
+  @start == Timestamp.of(outage.start)
+    and @area.latitude == outage.area.center.latitude
+    and @area.longitude == outage.area.center.longitude
+    and @area.radius_meters == outage.area.radius
+    and names_piece(@equipment, network, outage)
+    and @line_count == outage.line_count
+    and show_each(@reports, network, outage.reports)
+}
+
+spec fn JsonFindings.shows(self, network: Network, findings: Findings) -> Bool {
+  @outages.size == findings.outages.size
+    and (every at, entry in @outages { entry.shows(network, findings.outages[at]) })
+    and show_each(@isolated, network, findings.isolated)
+}
+
 fn json_reports(network: Network, reports: [Report]) -> List<JsonReport> {
+  claim show_each(result, network, reports)
+
   reports.map(report => JsonReport {
     report: report.name,
     time: Timestamp.of(report.time),
@@ -81,6 +117,8 @@ fn json_reports(network: Network, reports: [Report]) -> List<JsonReport> {
 }
 
 fn json_outage(network: Network, outage: Outage) -> JsonOutage {
+  claim result.shows(network, outage)
+
   Circle { center, radius } = outage.area
   JsonOutage {
     start: Timestamp.of(outage.start),
@@ -96,10 +134,19 @@ fn json_outage(network: Network, outage: Outage) -> JsonOutage {
 }
 
 pub fn as_json(network: Network, findings: Findings) -> Text {
+  // Whoever reads the JSON finds each outage with its own reports, then the isolated, and no
+  // others.
+  claim any read_back: JsonFindings {
+    json.means(result, read_back) and read_back.shows(network, findings)
+  }
+
   document = JsonFindings {
     outages: findings.outages.map(outage => json_outage(network, outage)),
     isolated: json_reports(network, findings.isolated),
   }
 
-  json.encode(document) + "\n"
+  text = json.encode(document) + "\n"
+  prove json.means(text, document)
+  prove document.shows(network, findings)
+  text
 }
