@@ -1,8 +1,8 @@
 // Writes the findings out, as text for people or as JSON for programs.
 import json { Json }
-import printf
+import printf { replace_control_chars }
 import time { Timestamp }
-import unicode
+import unicode { display_width }
 import ./geo { Circle, Degrees, Meters }
 import ./network { Network, Report }
 import ./outages { Findings, Outage }
@@ -25,22 +25,95 @@ fn area_text(area: Circle) -> Text {
   "within {area.radius.with_commas()} m of {center}"
 }
 
-fn reports_text(network: Network, reports: [Report]) -> Text {
-  rows: List<List<Text>> = reports.map(report => [
-    report.name,
-    "{Timestamp.of(report.time)}",
-    network.lines[report.line].name,
-  ])
-  unicode.format_table(rows, []).lines().map(row => "    {row}\n").join("")
+// The report's name, time and line, with any padding between them.
+spec fn is_row(text: [u8], network: Network, report: Report) -> Bool {
+  line = network.lines.get(report.line) else return false
+  any gaps: (Int, Int) {
+    text
+      == "    "
+        + replace_control_chars(report.name)
+        + " ".repeat(gaps.0)
+        + "  "
+        + Timestamp.of(report.time).text()
+        + " ".repeat(gaps.1)
+        + "  "
+        + replace_control_chars(line.name)
+        + "\n"
+  }
 }
 
-fn outage_text(network: Network, outage: Outage) -> Text {
+// One row for each report, in order, and nothing else.
+spec fn is_listing(text: [u8], network: Network, reports: [Report]) -> Bool {
+  any rows: List<Text> {
+    text == rows.join("")
+      and rows.size == reports.size
+      and every at, row in rows { is_row(row, network, reports[at]) }
+  }
+}
+
+spec fn is_section(text: [u8], network: Network, index: Size, outage: Outage) -> Bool {
+  any listing: Text {
+    text == heading_text(network, index, outage) + listing
+      and is_listing(listing, network, outage.reports)
+  }
+}
+
+// The summary, a section for each outage, and then the listing of the isolated reports.
+spec fn is_page(
+  text: [u8],
+  network: Network,
+  findings: Findings,
+  sections: [Text],
+  listing: Str,
+) -> Bool {
+  heading = if findings.isolated.is_empty() { "" } else { "\nIsolated\n" }
+  text == summary_text(findings) + sections.join("") + heading + listing
+    and sections.size == findings.outages.size
+    and (every at, section in sections { is_section(section, network, at, findings.outages[at]) })
+    and is_listing(listing, network, findings.isolated)
+}
+
+// In a terminal's columns.
+data Widths { name: Int, time: Int }
+
+fn Widths.of(reports: [Report]) -> Widths {
+  Widths {
+    name: reports.map(report => display_width(replace_control_chars(report.name))).max() else 0,
+    time: reports.map(report => Timestamp.of(report.time).text().size).max() else 0,
+  }
+}
+
+fn row_text(network: Network, report: Report, widths: Widths) -> Text {
+  claim is_row(result, network, report)
+
+  name = replace_control_chars(report.name)
+  when = Timestamp.of(report.time).text()
+  line = replace_control_chars(network.lines[report.line].name)
+  gaps = (widths.name - display_width(name), widths.time - when.size)
+  "    {name}{" ".repeat(gaps.0)}  {when}{" ".repeat(gaps.1)}  {line}\n"
+}
+
+fn reports_text(network: Network, reports: [Report]) -> Text {
+  claim is_listing(result, network, reports)
+
+  widths = Widths.of(reports)
+  reports.map(report => row_text(network, report, widths)).join("")
+}
+
+fn heading_text(network: Network, index: Size, outage: Outage) -> Text {
   equipment = equipment_name(network, outage) else "(none serves every line)"
-  var text = "  Start      {Timestamp.of(outage.start)}\n"
+  var text = "\nOutage {index + 1}\n"
+  text += "  Start      {Timestamp.of(outage.start)}\n"
   text += "  Area       {area_text(outage.area)}\n"
-  text += "  Equipment  {printf.replace_control_chars(equipment)}\n"
+  text += "  Equipment  {replace_control_chars(equipment)}\n"
   text += "  {outage.reports.size.with_commas()} reports about {outage.line_count.with_commas()} lines\n"
-  text + reports_text(network, outage.reports)
+  text
+}
+
+fn outage_text(network: Network, index: Size, outage: Outage) -> Text {
+  claim is_section(result, network, index, outage)
+
+  heading_text(network, index, outage) + reports_text(network, outage.reports)
 }
 
 fn summary_text(findings: Findings) -> Text {
@@ -51,15 +124,18 @@ fn summary_text(findings: Findings) -> Text {
 }
 
 pub fn as_text(network: Network, findings: Findings) -> Text {
-  var text = summary_text(findings)
-  for index, outage in findings.outages {
-    text += "\nOutage {index + 1}\n{outage_text(network, outage)}"
+  // Each report has one row, under its own outage's heading or under "Isolated".
+  claim any sections: List<Text> {
+    any listing: Text { is_page(result, network, findings, sections, listing) }
   }
 
-  if not findings.isolated.is_empty() {
-    text += "\nIsolated\n{reports_text(network, findings.isolated)}"
-  }
-
+  shared =
+    List.filled_by(findings.outages.size, at => outage_text(network, at, findings.outages[at]))
+  heading = if findings.isolated.is_empty() { "" } else { "\nIsolated\n" }
+  isolated = reports_text(network, findings.isolated)
+  text = summary_text(findings) + shared.join("") + heading + isolated
+  prove every at, section in shared { is_section(section, network, at, findings.outages[at]) }
+  prove is_page(text, network, findings, shared, isolated)
   text
 }
 
