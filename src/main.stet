@@ -50,6 +50,36 @@ fn load<T: Owned>(file: cli.File?, parse: fn(Str) -> T fails Mistake) -> T {
 }
 
 fn run(options: Options) {
+  // Each step gets all that the one before it made, and the thresholds are the ones asked for.
+  claim before input.read_lines(_, given) {
+    last input.read_equipment returned made and made.pieces == given.pieces
+  }
+
+  claim before input.read_reports(_, given) {
+    last input.read_lines returned made and identical(made, given)
+  }
+
+  claim before outages.find(given, calls, thresholds) {
+    last input.read_reports(_, known) returned made
+      and identical(known, given)
+      and made == calls
+      and thresholds.radius == options.radius
+      and thresholds.window == options.window
+      and thresholds.min_lines == options.min_lines
+      and thresholds.share == options.share
+  }
+
+  // It prints those findings, and nothing else.
+  claim if succeeds {
+    last outages.find(given, _, _) returned found
+      and io.printed()
+        == (if options.json {
+          output.as_json(given, found)
+        } else {
+          output.as_text(given, found)
+        }).bytes
+  }
+
   equipment = load(options.equipment, text => input.read_equipment(text))
   network = load(options.lines, text => input.read_lines(text, equipment))
   reports = load(options.reports?.file(), text => input.read_reports(text, network))
