@@ -1,5 +1,8 @@
 // These tests run the real main on a simulated machine.
+import json
+import random
 import server/scenarios { CommandResult, run_command, start_command, write_file }
+import ./exports { Document, Export }
 
 const example_equipment: Str = embed "../example/equipment.csv"
 const example_lines: Str = embed "../example/lines.csv"
@@ -131,5 +134,26 @@ test "a reader that goes away ends the tool with 141" with scenarios {
     process = start_command("{town} reports.csv")
     process.close_output()
     expect process.wait_for_exit(1m) == 141
+  })
+}
+
+test "from untidy files, the JSON and the text both say what the model does" (seed: u64)
+    with scenarios {
+  var rng = random.new(seed)
+  export = Export.random(edit rng)
+  with_example(() => {
+    write_file("equipment.csv", Export.equipment_csv(edit rng))
+    write_file("lines.csv", export.lines_csv(edit rng))
+    write_file("reports.csv", export.reports_csv(edit rng))
+    command = "{town} reports.csv {export.options()}"
+
+    as_json = run_command("{command} --json")
+    expect as_json.exit_code == 0 and as_json.stderr == ""
+    document = json.decode_strict<Document>(as_json.stdout)
+    export.expect_findings(document)
+
+    as_text = run_command(command)
+    expect as_text.exit_code == 0 and as_text.stderr == ""
+    expect as_text.stdout.lines().map(line => line.words().list().join(" ")) == document.lines()
   })
 }

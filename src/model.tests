@@ -6,11 +6,11 @@ import ./geo { Point }
 import ./network { Line, Network, Report }
 import ./outages { Findings }
 
-// The town is flat, and in meters. `route` lists a home's equipment, from the nearest up.
-data Home { east: Int, north: Int, route: List<Size> }
-data Call { name: Text, minute: Int, home: Size }
+// `route` lists a home's equipment, from the nearest up.
+pub data Home { point: Point, route: List<Size> }
+pub data Call { name: Text, minute: Int, home: Size }
 
-data Town {
+pub data Town {
   homes: List<Home>,
   calls: List<Call>,  // By time, and then by name.
   radius: Int,
@@ -19,17 +19,27 @@ data Town {
   percent: Int,
 }
 
-data Incident { calls: List<Text>, homes: Int, start: Int, piece: Size? }
-data Verdict { incidents: List<Incident>, isolated: List<Text> }
+pub data Incident { calls: List<Text>, homes: Int, start: Int, piece: Size? }
+pub data Verdict { incidents: List<Incident>, isolated: List<Text> }
 
 // The route up from each piece. There are two trees.
-const routes: List<List<Size>> = [[0], [1, 0], [2, 1, 0], [3, 1, 0], [4, 0], [5, 4, 0], [6], [7, 6]]
+pub const routes: List<List<Size>> = [
+  [0],
+  [1, 0],
+  [2, 1, 0],
+  [3, 1, 0],
+  [4, 0],
+  [5, 4, 0],
+  [6],
+  [7, 6],
+]
 
-// Places and times are coarse, so that ties and exact limits are common.
-fn Town.random(edit rng: Rng) -> Town {
+// The town is flat, and places and times are coarse, so that ties and exact limits are common.
+pub fn Town.random(edit rng: Rng) -> Town {
   homes = List.filled_by(1 + rng.below(40), _ => {
     block = rng.below(routes.size * 2)
-    Home { east: block * 50, north: rng.below(3) * 50, route: routes[block / 2] }
+    point = Point { x: 637_100_880, y: block * 5000, z: rng.below(3) * 5000 }
+    Home { point, route: routes[block / 2] }
   })
 
   calls = List.filled_by(rng.below(60), n => Call {
@@ -48,24 +58,26 @@ fn Town.random(edit rng: Rng) -> Town {
   }
 }
 
-fn Home.distance_squared(self, other: Home) -> Int {
-  (@east - other.east).pow(2) + (@north - other.north).pow(2)
+// In square centimeters.
+pub fn Home.distance_squared(self, other: Point) -> Int {
+  (@point.x - other.x).pow(2) + (@point.y - other.y).pow(2) + (@point.z - other.z).pow(2)
 }
 
 fn Town.gap(self, a: Call, b: Call) -> (Int, Int) {
-  (@homes[a.home].distance_squared(@homes[b.home]), (a.minute - b.minute).abs())
+  (@homes[a.home].distance_squared(@homes[b.home].point), (a.minute - b.minute).abs())
 }
 
 fn Town.are_close(self, a: Call, b: Call) -> Bool {
   (place, time) = @gap(a, b)
-  place <= @radius.pow(2) and time <= @window
+  place <= (@radius * 100).pow(2) and time <= @window
 }
 
 fn count_homes(calls: [Call]) -> Int { Set.of(calls.map(call => call.home)).size }
 
 fn Town.is_crowded(self, call: Call) -> Bool {
   callers = count_homes(@calls.filter(other => @are_close(call, other)))
-  subscribers = @homes.count(home => home.distance_squared(@homes[call.home]) <= @radius.pow(2))
+  center = @homes[call.home].point
+  subscribers = @homes.count(home => home.distance_squared(center) <= (@radius * 100).pow(2))
   callers >= @min_lines and callers * 100 >= subscribers * @percent
 }
 
@@ -98,7 +110,7 @@ fn Town.describe(self, calls: [Call]) -> Incident {
   }
 }
 
-fn Town.expected(self) -> Verdict {
+pub fn Town.expected(self) -> Verdict {
   cores = @calls.filter(call => @is_crowded(call))
   clusters = @group(cores)
     .map(
@@ -117,11 +129,7 @@ fn Town.expected(self) -> Verdict {
 fn Town.findings(self, edit rng: Rng) -> Findings {
   var equipment = Equipment.new()
   for route in routes { _ = equipment.add("", route.get(1)) }
-  lines = @homes.map(home => Line {
-    name: "",
-    point: Point { x: 637_100_880, y: home.east * 100, z: home.north * 100 },
-    piece: home.route[0],
-  })
+  lines = @homes.map(home => Line { name: "", point: home.point, piece: home.route[0] })
 
   var reports = @calls.map(call => Report {
     name: call.name,
