@@ -1,3 +1,5 @@
+import random { Rng }
+
 fn at(latitude: Latitude, longitude: Longitude) -> Point {
   Position { latitude, longitude }.point()
 }
@@ -32,4 +34,35 @@ test "a circle covers its points, with less than a meter to spare" (
     smaller = Circle { ..circle, radius: circle.radius - 1 }
     expect not points.all(point => smaller.covers(point))
   }
+}
+
+// The straight line between two positions in meters, by the haversine formula.
+fn chord(a: Position, b: Position) -> F64 {
+  [north_a, east_a, north_b, east_b] = [a.latitude, a.longitude, b.latitude, b.longitude].map(
+    angle => F64(angle.units) * 1.7453292519943295e-9
+  ) else panic("there are four angles")
+  haversine = ((north_a - north_b) / 2.0).sin().powi(2)
+    + north_a.cos() * north_b.cos() * ((east_a - east_b) / 2.0).sin().powi(2)
+  2.0 * 6_371_008.8 * haversine.sqrt()
+}
+
+// Generated positions lean toward zero, so these are spread evenly over the angles.
+fn anywhere(edit rng: Rng) -> Position {
+  Position {
+    latitude: Degrees.units(rng.below(1_800_000_001) - 900_000_000),
+    longitude: Degrees.units(rng.below(3_600_000_001) - 1_800_000_000),
+  }
+}
+
+test "any distance is within 2 cm of the haversine formula's" (seed: u64) {
+  var rng = random.new(seed)
+  a = anywhere(edit rng)
+  b = anywhere(edit rng)
+  expect (F64(squared_distance(a.point(), b.point())).sqrt() / 100.0 - chord(a, b)).abs() < 0.02
+}
+
+test "anywhere on earth, the circle around one place is centered within a meter of it" (seed: u64) {
+  var rng = random.new(seed)
+  place = anywhere(edit rng)
+  expect chord(Circle.around([place.point()]).center, place) < 1.0
 }

@@ -41,6 +41,20 @@ test "equipment has to form trees" {
   }
 }
 
+test "every way to wire four pieces is accepted, unless it has a ring" {
+  top = 4
+  parents = [each(0..5), each(0..5), each(0..5), each(0..5)]
+  rows = List.filled_by(4, at => if parents[at] == top { "{at}," } else { "{at},{parents[at]}" })
+
+  var reached: List<Int> = [0, 1, 2, 3]
+  for _ in 0..4 { reached = reached.map(at => parents.get(at) else top) }
+  if reached.all(at => at == top) {
+    expect equipment_of(rows.join("\n")).pieces.size == 4
+  } else {
+    expect equipment_of(rows.join("\n")) fails Mistake { .. }
+  }
+}
+
 test "columns are found by name, whatever their case, spacing and company" {
   expect read_equipment("\u{feff}Kind, Parent ,EQUIPMENT\r\nolt, ,\"North, 1\"\r\n").pieces
     == [Piece { name: "North, 1", parent: none }]
@@ -72,6 +86,11 @@ test "a line has a place and a piece of equipment" {
     line_number: 3,
     message: `line "a" is listed twice`,
   }
+}
+
+test "any place on the earth is accepted, and read exactly" (place: Position) {
+  expect parse_latitude(place.latitude.text()) == place.latitude
+  expect parse_longitude(place.longitude.text()) == place.longitude
 }
 
 test "a place has to be on the earth" {

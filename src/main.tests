@@ -54,6 +54,16 @@ test "each threshold can be set" with scenarios {
   })
 }
 
+test "the defaults are the ones in README.md" with scenarios {
+  (option, value) =
+    each(("--radius", "300"), ("--window", "1800s"), ("--min-lines", "3"), ("--share", "2.00"))
+  with_example(() => {
+    help = run_command("--help").stdout
+    expect help.lines()
+      .any(line => line.contains(option) and line.ends_with("({value} by default)"))
+  })
+}
+
 test "a threshold that makes no sense is refused" with scenarios {
   option = each("--radius=0", "--window=-1s", "--min-lines=1", "--share=101", "--share=-1")
   with_example(() => {

@@ -37,5 +37,13 @@ expect_text err 'no "report" column'
 expect_exit 2 outages missing
 expect_text err 'no such file or folder'
 
+to_full_disk() { "$@" > /dev/full; }
+
+# Not every system has this device.
+if [ -c /dev/full ]; then
+  expect_exit 3 to_full_disk outages "$example/reports.csv"
+  expect_text err 'the output is incomplete'
+fi
+
 expect_exit 0 "$PROGRAM" --help
 expect_text out usage
