@@ -14,3 +14,8 @@ pub data Report { time: Moment, name: Text, line: Size }
 
 // By time, and then by name.
 pub Report is Ordered
+
+// The order comes from the fields' order, which the lists and the tie-breaks rely on.
+pub proof fn sorts_by_time_and_name(a: Report, b: Report) {
+  claim if a.time < b.time or (a.time == b.time and a.name < b.name) { a < b }
+}
