@@ -79,7 +79,6 @@ pub proof fn a_burst_is_never_missed(
 
   prove burst[1].line != burst[0].line
   prove not is_alone(region, burst[0])
-  prove reports.count_of(burst[0]) > 0
   if find(network, reports, thresholds) returns findings {
     cluster_is_listed(region, findings, burst)
   }

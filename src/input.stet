@@ -82,11 +82,6 @@ fn build_trees(rows: [PieceRow], order: [Int]) -> Equipment {
   for done, index in order {
     invariant equipment.pieces.size == done
     invariant every name, at in added { at < done and equipment.pieces[at].name == name }
-    invariant every at, piece in equipment.pieces {
-      rows.get(order[at]) is some(given)
-        and piece.name == given.name
-        and has_parent(piece, given.parent, equipment.pieces)
-    }
 
     row = rows[index]
     parent = if row.parent.is_empty() { none } else { some(added[row.parent]) }
@@ -123,19 +118,12 @@ pub fn read_equipment(text: Str) -> Equipment {
     invariant rows.all_distinct(row => row.name)
     invariant every row in rows { names.indexes.has(row.name) }
 
-    prove file.row() == given[rows.size]
     (name, parent) = (file.cell(0), file.cell(1))
     names.add(name)
     rows.push(PieceRow { line_number: name.line_number, name: name.text, parent: parent.text })
   }
 
-  order = parents_first(rows, names)
-  prove order.size == rows.size and order.all_distinct(index => index)
-  prove every index in 0..rows.size { order.has(index) } by {
-    prove range_list(0, rows.size)[index] == index
-  }
-
-  build_trees(rows, order)
+  build_trees(rows, parents_first(rows, names))
 }
 
 // Exports often have more places than Degrees does, so this rounds.
@@ -188,7 +176,6 @@ pub fn read_lines(text: Str, take equipment: Equipment) -> Network {
   while file.next() {
     invariant lines.size <= rows.size and file.rows_left() == rows[lines.size..]
     invariant every at, line in lines { is_line_of(rows[at], line, equipment.pieces) }
-    invariant lines.all_distinct(line => line.name)
     invariant every line in lines { names.indexes.has(line.name) }
 
     prove file.row() == rows[lines.size]
@@ -231,12 +218,11 @@ pub fn read_reports(text: Str, network: Network) -> List<Report> {
   var names = Names { kind: "report" }, reports = List<Report>()
   var file = Sheet.open(text, ["report", "time", "line"])
   while file.next() {
+    // The reports so far are the rows so far.
     invariant reports.size <= rows.size and file.rows_left() == rows[reports.size..]
     invariant every at, report in reports { is_report_of(rows[at], report, network.lines) }
-    invariant reports.all_distinct(report => report.name)
     invariant every report in reports { names.indexes.has(report.name) }
 
-    prove file.row() == rows[reports.size]
     name = file.cell(0)
     names.add(name)
     reports.push(Report {

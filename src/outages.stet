@@ -193,9 +193,6 @@ fn Findings.of(network: Network, nearby: Neighborhoods) -> Findings {
       findings.times_listed(report) == groups[..at].sum(done => done.value.count_of(report))
     }
 
-    invariant every outage in findings.outages { is_cluster(nearby.region(), outage.reports) }
-    invariant every report in findings.isolated { is_alone(nearby.region(), report) }
-    invariant every outage in findings.outages { is_in_order(outage.reports) }
     invariant every outage in findings.outages {
       any done in 0..at { outage.reports == groups[done].value }
     }

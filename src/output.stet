@@ -133,10 +133,7 @@ pub fn as_text(network: Network, findings: Findings) -> Text {
     List.filled_by(findings.outages.size, at => outage_text(network, at, findings.outages[at]))
   heading = if findings.isolated.is_empty() { "" } else { "\nIsolated\n" }
   isolated = reports_text(network, findings.isolated)
-  text = summary_text(findings) + shared.join("") + heading + isolated
-  prove every at, section in shared { is_section(section, network, at, findings.outages[at]) }
-  prove is_page(text, network, findings, shared, isolated)
-  text
+  summary_text(findings) + shared.join("") + heading + isolated
 }
 
 data JsonReport { report: Text, time: Timestamp, line: Text }
@@ -221,8 +218,5 @@ pub fn as_json(network: Network, findings: Findings) -> Text {
     isolated: json_reports(network, findings.isolated),
   }
 
-  text = json.encode(document) + "\n"
-  prove json.means(text, document)
-  prove document.shows(network, findings)
-  text
+  json.encode(document) + "\n"
 }

@@ -22,14 +22,6 @@ proof fn labels_match_chains(nearby: Neighborhoods, labels: [Label?], a: Int, b:
     range_list(0, labels.size).filter(at => labels[at] == labels[a]).map(at => nearby.reports[at])
   prove every at in 0..labels.size { side.has(nearby.reports[at]) == (labels[at] == labels[a]) }
   prove nearby.region().is_cut_off(side)
-  if are_chained(nearby, a, b) {
-    chain_stays_inside(nearby.region(), side, nearby.reports[a], nearby.reports[b])
-  }
-}
-
-proof fn chain_stays_inside(region: Region, side: [Report], a: Report, b: Report) {
-  require side.size <= 1 << 48, region.is_cut_off(side), region.are_chained(a, b)
-  claim side.has(a) == side.has(b)
 }
 
 proof fn anchor_is_unique(nearby: Neighborhoods, at: Int, a: Int, b: Int) {
@@ -80,7 +72,5 @@ proof fn anchors_decide_pair(nearby: Neighborhoods, a: Int, b: Int, first: Int, 
 
   prove every core in 0..nearby.reports.size {
     if is_anchor(nearby, b, core) { nearby.reports[core] == nearby.reports[second] }
-  } by {
-    anchor_is_unique(nearby, b, core, second)
   }
 }

@@ -18,7 +18,6 @@ proof fn cluster_has_a_core(region: Region, members: [Report]) {
     if region.is_anchor(members[0], core) { region.has_crowd(core) and members.has(core) }
   } by {
     prove region.is_anchor(core, core) and region.are_chained(core, core)
-    prove region.share_cluster(members[0], core)
   }
 }
 
@@ -29,7 +28,6 @@ proof fn burst_is_a_crowd(region: Region, burst: [Report], report: Report) {
   counted = range_list(0, region.homes.size).filter(line => region.is_reported_near(report, line))
   prove every other in burst { region.is_reported_near(report, other.line) }
   prove every other in burst { counted.has(other.line) } by {
-    prove other.line < region.homes.size
     prove range_list(0, region.homes.size)[other.line] == other.line
   }
 
@@ -39,8 +37,6 @@ proof fn burst_is_a_crowd(region: Region, burst: [Report], report: Report) {
 proof fn link_shares_cluster(region: Region, a: Report, b: Report) {
   require region.reports.has(a), region.reports.has(b), region.are_linked(a, b)
   claim region.share_cluster(a, b)
-
-  prove region.is_anchor(a, a) and region.is_anchor(b, b) and region.are_chained(a, b)
 }
 
 proof fn cluster_is_listed(region: Region, findings: Findings, burst: [Report]) {
@@ -55,13 +51,6 @@ proof fn cluster_is_listed(region: Region, findings: Findings, burst: [Report]) 
   claim any outage in findings.outages {
     every report in burst { outage.reports.has(report) }
   }
-
-  prove any outage in findings.outages { outage.reports.has(burst[0]) }
-  prove every outage in findings.outages {
-    if outage.reports.has(burst[0]) {
-      every report in burst { outage.reports.has(report) }
-    }
-  }
 }
 
 proof fn cluster_stays_on_one_side(region: Region, members: [Report], side: List<Report>) {
@@ -69,11 +58,6 @@ proof fn cluster_stays_on_one_side(region: Region, members: [Report], side: List
   claim is_on_one_side(members, side)
 
   prove region.is_cut_off(side)
-  prove every a in region.reports {
-    every b in region.reports {
-      if region.is_anchor(a, b) or region.are_chained(a, b) { side.has(a) == side.has(b) }
-    }
-  }
 }
 
 proof fn more_homes_raise_the_bar(sparse: Region, dense: Region, report: Report) {

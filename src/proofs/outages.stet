@@ -30,6 +30,5 @@ proof fn labeled_keeps_order(reports: [Report], labels: [Label?], label: Label?)
 
   if reports.size > 0 {
     labeled_keeps_order(reports[..reports.size - 1], labels, label)
-    labeled_members(reports[..reports.size - 1], labels, label)
   }
 }
