@@ -47,22 +47,50 @@ The time taken grows with the number of pairs of neighbors. With a million lines
 took 3 seconds. When every line called within an hour, it took about a minute and 400 MB.
 
 ## What's proved
-For every run that finishes, from the parsed input to the findings:
+These hold for every run that succeeds. They take the CSV, JSON and time libraries' own claims as given.
+
+**Reading** (src/sheet.stet, src/input.stet)
+- Each row of a file becomes exactly one piece of equipment, line or report, with a name of its own.
+- A piece has the parent that its row names, a line has its row's equipment, and a report has its row's
+  time and line.
+- A line's place comes from its own row's latitude and longitude. Converting those is only tested.
+
+**Grouping** (`find` in src/outages.stet, against the definitions in src/rules.stet)
 - Every report is in exactly one outage or is isolated, and any order of the reports gives the same
   findings.
-- Neighbors and crowds are exactly as in steps 1 and 2. So repeat calls count once, and more
-  subscribers never lower the bar.
-- Neighbors that both have crowds get the same cluster, and no report gets a cluster unless a chain of
-  crowds leads to it. A report gets none only if no neighbor has a crowd.
-- Every outage has at least two lines.
+- The outages are exactly those that steps 1 to 4 give, including which one an edge report joins.
 - The equipment that's named serves every line in the outage, and nothing nearer does. It's left
   unnamed only if nothing serves them all.
-- An outage starts at its first report, and its area covers every line in it.
+- An outage starts at its first report, counts each line once, and has an area that covers them all.
+- Outages are listed by their start, and reports by time and then name.
+
+**What can't go wrong** (src/harms.stet)
+- If fewer than `--min-lines` lines call, there's no outage, however often they do.
+- Every outage has a report with a full crowd around it. Part of that crowd may be nearer to another
+  outage, so the outage itself is only sure to have two lines.
+- Reports that are all neighbors of each other, and are enough for a crowd around each, are in one
+  outage, whatever else is reported.
+- If some reports have no neighbor among the rest, no outage has some of each.
+- Adding subscribers who don't call never creates a crowd.
+
+**Printing** (src/output.stet, `run` in src/main.stet)
+- The command groups all the reports that it read, with the options' thresholds, and prints those findings.
+- The JSON reads back as exactly the findings.
+- The text has one row for each report, with its name, time and line, under its own outage's heading or
+  under "Isolated". What the summary and the headings say is only tested.
+
+## What's checked on every run
+- That the library which puts equipment after its parents returns every piece once, and none too early.
+  The command would panic otherwise.
 
 ## What's only tested
-- Reading the files and options, and printing the findings.
-- Turning latitudes and longitudes into distances, which the proofs take as given, and how tightly
-  an area fits.
-- That a report between two clusters joins the nearer, that each cluster of several lines becomes one
-  outage, its count of lines, and the order of the lists. These are compared with a plain model on
-  random towns, in src/model.tests.
+- Reading the options, and opening the right files.
+- That valid input is accepted and the run finishes, and the messages and exit codes for bad input.
+- Turning latitudes and longitudes into points, which the proofs take as given. Distances are compared
+  with the haversine formula.
+- Where an area is centered, and how tightly it fits.
+- The text's summary, its padding and each outage's heading (number, start, area, equipment and counts),
+  and the names of the JSON's fields.
+
+Random towns go through the whole command as untidy CSV files, and both outputs are compared with the
+plain model in src/model.tests. test/large.sh runs a million lines through the built program.
