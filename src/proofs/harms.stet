@@ -54,7 +54,7 @@ proof fn cluster_is_listed(region: Region, findings: Findings, burst: [Report]) 
 }
 
 proof fn cluster_stays_on_one_side(region: Region, members: [Report], side: List<Report>) {
-  require is_cluster(region, members), stands_apart(region, side), side.size <= 1 << 48
+  require is_cluster(region, members), stands_apart(region, side)
   claim is_on_one_side(members, side)
 
   prove region.is_cut_off(side)
