@@ -60,6 +60,11 @@ test "columns are found by name, whatever their case, spacing and company" {
     == [Piece { name: "North, 1", parent: none }]
 }
 
+test "two columns that aren't used may have the same heading" {
+  expect read_equipment("equipment,note,parent,note\nexchange,old,,brick\n").pieces
+    == [Piece { name: "exchange", parent: none }]
+}
+
 test "a file has to be CSV with the right columns, even if it has no rows" {
   expect read_equipment("equipment\n") fails Mistake {
     line_number: 1,
