@@ -65,6 +65,35 @@ test "two columns that aren't used may have the same heading" {
     == [Piece { name: "exchange", parent: none }]
 }
 
+table Heading | text: Str    | cell: Str {
+  name        | "equipment"  | "exchange"
+  untidy_name | " Equipment" | "exchange"
+  parent      | "parent"     | ""
+  note        | "note"       | "old"
+  untidy_note | "NOTE "      | "brick"
+  blank       | ""           | "spare"
+}
+
+test "any header is accepted, if it has each column that's used exactly once" {
+  header = [each(Heading.all), each(Heading.all), each(Heading.all), each(Heading.all)]
+  text =
+    header.map(column => column.text).join(",") + "\n" + header.map(column => column.cell).join(",")
+  if header.count(column => column is :name | :untidy_name) == 1
+      and header.count(column => column is :parent) == 1 {
+    expect read_equipment(text).pieces == [Piece { name: "exchange", parent: none }]
+  } else {
+    expect read_equipment(text) fails Mistake { line_number: 1, .. }
+  }
+}
+
+test "a row with a cell too few or too many is refused, since its columns may have shifted" {
+  row = each("b", "b,a", "b,a,,", "b,a,old,brick")
+  expect read_equipment("equipment,parent,note\na,,\n{row}\n") fails Mistake {
+    line_number: 3,
+    message: "a row has a different number of cells than the header",
+  }
+}
+
 test "a file has to be CSV with the right columns, even if it has no rows" {
   expect read_equipment("equipment\n") fails Mistake {
     line_number: 1,
