@@ -36,5 +36,7 @@
 - Outages are numbered by their start. Reports are listed by time and then name, and times print in UTC.
 - Names are case-sensitive, and spaces around them are dropped. A name that's empty, or listed twice in
   its own file, is refused, and so is equipment that's unknown or upstream of itself.
+- Headings are matched whatever their case. A file is refused if a column that's used is missing or is
+  there twice, or if a row has more or fewer cells than the header.
 - In the text, a name's control characters and direction marks print as U+FFFD. The JSON keeps them.
 - Each piece of equipment has at most one parent, so a ring or a second feed can't be described.

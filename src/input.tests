@@ -100,6 +100,11 @@ test "a file has to be CSV with the right columns, even if it has no rows" {
     message: `there's no "parent" column`,
   }
 
+  expect read_equipment("equipment,parent,Parent\n") fails Mistake {
+    line_number: 1,
+    message: `there's more than one "parent" column`,
+  }
+
   expect read_equipment("") fails Mistake {
     line_number: 1,
     message: `there's no "equipment" column`,

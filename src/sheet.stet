@@ -38,7 +38,8 @@ spec fn pick(row: [List<u8>], positions: [Int]) -> List<List<u8>> {
   positions.map(at => (row.get(at) else []).trim())
 }
 
-pub type Sheet { reader: csv.Reader, positions: List<Int> }
+// `width` is the number of cells in the header.
+pub type Sheet { reader: csv.Reader, positions: List<Int>, width: Size }
   claim @reader.separator_byte() == ',' and not @reader.is_exact()
 
 pub spec fn Sheet.rows_left(self) -> List<List<List<u8>>> {
@@ -53,23 +54,31 @@ pub spec fn Sheet.row(self) -> List<List<u8>> {
   pick(@reader.row.map(cell => cell.bytes), @positions)
 }
 
+// Other headings may be repeated, but this one would be ambiguous.
+fn find_column(headings: [Text], column: Str, line_number: Int) -> Int {
+  claim succeeds == (headings.count(heading => heading == column) == 1)
+
+  if headings.count(heading => heading == column) > 1 {
+    fail Mistake { line_number, message: "there's more than one \"{column}\" column" }
+  }
+
+  headings.find(column) else fail Mistake { line_number, message: "there's no \"{column}\" column" }
+}
+
 pub fn Sheet.open(text: Str, columns: [Str]) -> Sheet {
   claim if succeeds { result.rows_left() == rows_of(text, columns) }
 
-  var reader = csv.named_reader(text, ',') catch e { fail Mistake.of(e) }
-  proof csv.table_splits_at_first_record(reader.names, without_mark(text), ',')
-  spec before = reader
-  reader.rename_columns(name => name.trim().lower_ascii()) catch e { fail Mistake.of(e) }
-  prove reader.remaining() == before.remaining()
-  prove reader.names.size == before.names.size
-  prove every at, name in before.names { reader.names[at] == name.trim().lower_ascii() }
-  positions = columns.map(column => reader.names.find(column)
-    else fail Mistake { line_number: reader.line, message: "there's no \"{column}\" column" })
+  // `csv.named_reader` would refuse any repeated heading, even over columns that aren't used.
+  var reader = csv.reader(text, ',')
+  _ = reader.next() catch e { fail Mistake.of(e) }  // An empty file leaves the row empty.
+  proof csv.table_splits_at_first_record(reader.row, without_mark(text), ',')
+  headings = reader.row.map(name => name.trim().lower_ascii())
+  positions = columns.map(column => find_column(headings, column, reader.line))
   prove if csv.table_of(without_mark(text), ',').first() is some(header) {
     positions == positions_of(header, columns)
   }
 
-  Sheet { reader, positions }
+  Sheet { reader, positions, width: headings.size }
 }
 
 // Moves to the next row, or returns false if there's none.
@@ -77,7 +86,12 @@ pub fn Sheet.next(edit self) -> Bool {
   claim if succeeds and result { (old self).rows_left() == [@row()] + @rows_left() }
   claim if succeeds and not result { (old self).rows_left().is_empty() }
 
-  @reader.next() catch e { fail Mistake.of(e) }
+  has_row = @reader.next() catch e { fail Mistake.of(e) }
+  if has_row and @reader.row.size != @width {
+    fail Mistake.of(csv.ParseError { line: @reader.line, kind: :wrong_cell_count })
+  }
+
+  has_row
 }
 
 // A cell of the current row. `column` is an index into the columns that were asked for.
