@@ -25,6 +25,14 @@ pub spec fn rows_of(text: [u8], columns: [Str]) -> List<List<List<u8>>> {
   all[1..].map(row => pick(row, positions_of(header, columns)))
 }
 
+// Exactly one column has this heading.
+spec fn has_column(text: [u8], column: Str) -> Bool {
+  header = csv.table_of(without_mark(text), ',').first() else return false
+  any only in 0..header.size {
+    every at, name in header { (name.trim().lower_ascii() == column) == (at == only) }
+  }
+}
+
 // A byte order mark isn't part of the first heading.
 spec fn without_mark(text: [u8]) -> [u8] {
   if text.starts_with("\u{feff}") { text[3..] } else { text }
@@ -56,17 +64,25 @@ pub spec fn Sheet.row(self) -> List<List<u8>> {
 
 // Other headings may be repeated, but this one would be ambiguous.
 fn find_column(headings: [Text], column: Str, line_number: Int) -> Int {
-  claim succeeds == (headings.count(heading => heading == column) == 1)
+  claim if succeeds {
+    0 <= result < headings.size
+      and every at, heading in headings { (heading == column) == (at == result) }
+  }
 
-  if headings.count(heading => heading == column) > 1 {
+  first = headings.find(column)
+    else fail Mistake { line_number, message: "there's no \"{column}\" column" }
+  if headings[first + 1..].has(column) {
     fail Mistake { line_number, message: "there's more than one \"{column}\" column" }
   }
 
-  headings.find(column) else fail Mistake { line_number, message: "there's no \"{column}\" column" }
+  first
 }
 
 pub fn Sheet.open(text: Str, columns: [Str]) -> Sheet {
   claim if succeeds { result.rows_left() == rows_of(text, columns) }
+  claim if succeeds {
+    every column in columns { has_column(text, column) }
+  }
 
   // `csv.named_reader` would refuse any repeated heading, even over columns that aren't used.
   var reader = csv.reader(text, ',')
