@@ -124,6 +124,19 @@ test "a name can't forge a row or a heading, and none of its characters is dropp
   })
 }
 
+test "one very long name doesn't stretch the other rows" with scenarios {
+  long = "x".repeat(200)
+  reports = "report,time,line\n{long},2027-01-08T09:00:00Z,L01\na,2027-01-08T09:01:00Z,L01\n"
+    + "bcd,2027-01-08T09:02:00Z,L01\n"
+  expected = "3 reports: 0 in 0 outages, 3 isolated\n\nIsolated\n"
+    + "    {long}  2027-01-08T09:00:00Z  L01\n"
+    + "    a    2027-01-08T09:01:00Z  L01\n"
+    + "    bcd  2027-01-08T09:02:00Z  L01\n"
+  with_example(() => {
+    expect run_command(town, input: reports) == CommandResult { stdout: expected }
+  })
+}
+
 test "bad input is reported with its file and line, and nothing is printed" with scenarios {
   with_example(() => {
     expect run_command("{town} absent") == refusal(2, `"absent": no such file or folder`)
