@@ -25,20 +25,24 @@ fn area_text(area: Circle) -> Text {
   "within {area.radius.with_commas()} m of {center}"
 }
 
-// The report's name, time and line, with any padding between them.
+// This is enough to line up UUIDs.
+const max_padding = 40
+
+// The report's name, time and line, with a little padding between them.
 spec fn is_row(text: [u8], network: Network, report: Report) -> Bool {
   line = network.lines.get(report.line) else return false
   any gaps: (Int, Int) {
-    text
-      == "    "
-        + replace_control_chars(report.name)
-        + " ".repeat(gaps.0)
-        + "  "
-        + Timestamp.of(report.time).text()
-        + " ".repeat(gaps.1)
-        + "  "
-        + replace_control_chars(line.name)
-        + "\n"
+    max(gaps.0, gaps.1) <= max_padding
+      and text
+        == "    "
+          + replace_control_chars(report.name)
+          + " ".repeat(gaps.0)
+          + "  "
+          + Timestamp.of(report.time).text()
+          + " ".repeat(gaps.1)
+          + "  "
+          + replace_control_chars(line.name)
+          + "\n"
   }
 }
 
