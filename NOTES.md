@@ -39,4 +39,5 @@
 - Headings are matched whatever their case. A file is refused if a column that's used is missing or is
   there twice, or if a row has more or fewer cells than the header.
 - In the text, a name's control characters and direction marks print as U+FFFD. The JSON keeps them.
+- In the text, a report's name that's wider than 40 columns prints in full, but out of line with the rest.
 - Each piece of equipment has at most one parent, so a ring or a second feed can't be described.

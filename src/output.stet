@@ -78,12 +78,18 @@ spec fn is_page(
 }
 
 // In a terminal's columns.
-data Widths { name: Int, time: Int }
+type Width = Int where 0 <= it <= max_padding
+data Widths { name: Width, time: Width }
+
+// A cell that's too wide sticks out, so that it doesn't stretch every other row.
+fn column_width(cells: [Text]) -> Width {
+  cells.filter_map(cell => Width.of(display_width(cell))).max() else 0
+}
 
 fn Widths.of(reports: [Report]) -> Widths {
   Widths {
-    name: reports.map(report => display_width(replace_control_chars(report.name))).max() else 0,
-    time: reports.map(report => Timestamp.of(report.time).text().size).max() else 0,
+    name: column_width(reports.map(report => replace_control_chars(report.name))),
+    time: column_width(reports.map(report => Timestamp.of(report.time).text())),
   }
 }
 
