@@ -1,6 +1,6 @@
 #!/bin/sh
 # A trickle of unrelated calls has to be quick to dismiss, however many subscribers are around them.
-# The run takes about a second, and is killed after a minute of processor time.
+# Each run takes a few seconds, and is killed after a minute of processor time.
 set -eu
 ulimit -t 60
 
@@ -34,3 +34,10 @@ expect_no_outage() {
 
 lay_out_lines 20
 expect_no_outage --radius 5000
+expect_no_outage --radius 30000000
+
+# Tower blocks, and then an export that puts every line at one address.
+for meters in 1 0; do
+  lay_out_lines "$meters"
+  expect_no_outage
+done
