@@ -18,10 +18,16 @@ pub spec fn Thresholds.is_crowd(self, lines: Int, subscribers: Int) -> Bool {
   lines >= @min_lines and lines * 100 * 100 >= subscribers * @share.units
 }
 
-fn Thresholds.required_lines(self, subscribers: Size) -> Int {
-  claim @is_crowd(result, subscribers) and not @is_crowd(result - 1, subscribers)
+// The fewest subscribers among whom this many lines aren't a crowd, or none if they always are.
+fn Thresholds.too_many_subscribers(self, lines: Size) -> Int? {
+  claim every subscribers: Size {
+    @is_crowd(lines, subscribers)
+      == if result is some(too_many) { subscribers < too_many } else { true }
+  }
 
-  max(@min_lines, (subscribers * @share.units).ceil_div(whole))
+  if lines < @min_lines { return 0 }
+  if @share == 0 { return none }
+  lines * whole / @share.units + 1
 }
 
 // Where subscribers are denser, it never takes fewer lines to make a crowd.
@@ -123,14 +129,21 @@ pub spec fn Neighborhoods.is_core(self, at: Int) -> Bool {
   0 <= at < @reports.size and @region().has_crowd(@reports[at])
 }
 
-fn Neighborhoods.count_subscribers(self, at: Size) -> Size {
+// Whether a report has at least this many subscribers around it. Counting them all would be slow.
+fn Neighborhoods.has_subscribers(self, at: Size, count: Int) -> Bool {
   require at < @reports.size
-  claim result == @region().subscribers_near(@reports[at])
+  claim result == (@region().subscribers_near(@reports[at]) >= count)
 
-  found = @subscribers.near(@callers.points[at], 0, @subscribers.points.size)
+  total = @subscribers.points.size
+  found = @subscribers.near(@callers.points[at], 0, total, enough: count)
   spec report = @reports[at]
-  proof size_is_count(found, @subscribers.points.size, line => @region().is_near(report, line))
-  found.size
+  if found.size == count {
+    proof size_is_at_most_count(found, total, line => @region().is_near(report, line))
+  } else {
+    proof size_is_count(found, total, line => @region().is_near(report, line))
+  }
+
+  found.size >= count
 }
 
 fn Neighborhoods.count_reported_lines(self, at: Size) -> Size {
@@ -156,6 +169,16 @@ pub proof fn size_is_count(found: [Size], total: Size, is_wanted: fn(Int) -> Boo
   counts_agree_below(found, total, is_wanted)
 }
 
+proof fn size_is_at_most_count(found: [Size], total: Size, is_wanted: fn(Int) -> Bool) {
+  require found.all_distinct(line => line), every line in found { line < total and is_wanted(line) }
+  claim found.size <= range_list(0, total).count(is_wanted)
+
+  wanted = range_list(0, total).filter(is_wanted)
+  prove every line in found { wanted.has(line) } by { prove range_list(0, total)[line] == line }
+
+  pigeonhole(found, line => Int(line), wanted)
+}
+
 proof fn counts_agree_below(found: [Size], end: Size, is_wanted: fn(Int) -> Bool) {
   require found.all_distinct(line => line)
   require every line in 0..end { found.has(line) == is_wanted(line) }
@@ -173,7 +196,6 @@ pub fn Neighborhoods.has_crowd(self, at: Size) -> Bool {
   require at < @reports.size
   claim result == @is_core(at)
 
-  // Most reports fail the first test, which saves counting the subscribers around them.
-  lines = @count_reported_lines(at)
-  lines >= @thresholds.min_lines and lines >= @thresholds.required_lines(@count_subscribers(at))
+  too_many = @thresholds.too_many_subscribers(@count_reported_lines(at)) else return true
+  not @has_subscribers(at, too_many)
 }

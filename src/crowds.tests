@@ -8,7 +8,8 @@ fn crowds(distances: [Int], reports: [Report]) -> List<Bool> {
 }
 
 test "the share of subscribers is rounded up, and never goes below the minimum" {
-  expect [0, 30, 31, 40, 1000].map(count => usual.required_lines(count)) == [3, 3, 4, 4, 100]
+  expect [2, 3, 4, 99, 100].map(lines => usual.too_many_subscribers(lines))
+    == [0, 31, 41, 991, 1001]
 }
 
 test "the radius and the window include their ends" {

@@ -40,7 +40,8 @@ spec fn Cube.touches(self, other: Cube) -> Bool {
   -1 <= @x - other.x <= 1 and -1 <= @y - other.y <= 1 and -1 <= @z - other.z <= 1
 }
 
-// The cubes that can hold a point within `radius` of `center`, each once.
+// The cubes that can hold a point within `radius` of `center`, each once. The center's own comes
+// first, since it's likely to hold the most.
 fn cubes_around(center: Point, radius: Radius) -> List<Cube> {
   claim result.all_distinct(cube => cube)
   claim every point: Point {
@@ -48,10 +49,11 @@ fn cubes_around(center: Point, radius: Radius) -> List<Cube> {
   }
 
   middle = cube_of(center, radius)
+  steps = [0, 1, -1]
   cubes = List.filled_by(27, n => Cube {
-    x: middle.x + n / 9 - 1,
-    y: middle.y + n / 3 % 3 - 1,
-    z: middle.z + n % 3 - 1,
+    x: middle.x + steps[n / 9],
+    y: middle.y + steps[n / 3 % 3],
+    z: middle.z + steps[n % 3],
   })
 
   prove every point: Point {
@@ -59,7 +61,8 @@ fn cubes_around(center: Point, radius: Radius) -> List<Cube> {
   } by {
     near_points_touch(center, point, radius)
     cube = cube_of(point, radius)
-    prove cubes[(cube.x - middle.x) * 9 + (cube.y - middle.y) * 3 + cube.z - middle.z + 13] == cube
+    (x, y, z) = (cube.x - middle.x, cube.y - middle.y, cube.z - middle.z)
+    prove cubes[x.floor_mod(3) * 9 + y.floor_mod(3) * 3 + z.floor_mod(3)] == cube
   }
 
   cubes
@@ -107,14 +110,15 @@ fn between(indexes: [Size], start: Int, end: Int) -> [Size] {
   rest[..rest.partition_point(index => index < end)]
 }
 
-// The indexes in `start..end` whose points are within the radius of `center`, each once.
-pub fn Grid.near(self, center: Point, start: Int, end: Int) -> List<Size> {
+// The indexes in `start..end` whose points are within the radius of `center`, each once. The search
+// stops as soon as it has found `enough`.
+pub fn Grid.near(self, center: Point, start: Int, end: Int, enough: Int? = none) -> List<Size> {
   claim result.all_distinct(index => index)
   claim every index in result {
     start <= index < end and index < @points.size and are_within(center, @points[index], @radius)
   }
 
-  claim every index, point in @points {
+  claim result.size == enough or every index, point in @points {
     if start <= index < end and are_within(center, point, @radius) { result.has(index) }
   }
 
@@ -138,9 +142,15 @@ pub fn Grid.near(self, center: Point, start: Int, end: Int) -> List<Size> {
     }
 
     members = @cubes.get(cube) else continue
-    found.append(
-      between(members, start, end).filter(index => are_within(center, @points[index], @radius))
-    )
+    candidates = between(members, start, end)
+    spec before = found
+    for done, candidate in candidates {
+      invariant found
+        == before + candidates[..done].filter(index => are_within(center, @points[index], @radius))
+
+      if found.size == enough { return found }
+      if are_within(center, @points[candidate], @radius) { found.push(candidate) }
+    }
   }
 
   found
