@@ -76,10 +76,16 @@ fn meters_between(a: Point, b: Point) -> Meters {
 
 pub fn Circle.covers(self, point: Point) -> Bool { are_within(@center.point(), point, @radius) }
 
+// A circle that was a meter smaller would leave the point out.
+pub spec fn Circle.barely_reaches(self, point: Point) -> Bool {
+  @radius == 0 or not are_within(@center.point(), point, @radius - 1)
+}
+
 // A circle about the middle of the points, which just reaches the farthest.
 pub fn Circle.around(points: [Point]) -> Circle {
   require not points.is_empty()
   claim every point in points { result.covers(point) }
+  claim any point in points { result.barely_reaches(point) }
 
   center = middle_of(points)
   origin = center.point()

@@ -66,3 +66,22 @@ test "anywhere on earth, the circle around one place is centered within a meter 
   place = anywhere(edit rng)
   expect chord(Circle.around([place.point()]).center, place) < 1.0
 }
+
+test "the circle around a neighborhood is centered on its average position" (seed: u64) {
+  var rng = random.new(seed)
+
+  // Angles can't be averaged near a pole or across the 180th meridian.
+  south = rng.below(1_600_000_000) - 800_000_000
+  west = rng.below(3_580_000_000) - 1_790_000_000
+  places = List.filled_by(1 + rng.below(20), _ => Position {
+    latitude: Degrees.units(south + rng.below(50_000)),
+    longitude: Degrees.units(west + rng.below(50_000)),
+  })
+
+  average = Position {
+    latitude: Degrees.units(places.sum(place => Int(place.latitude.units)) / places.size),
+    longitude: Degrees.units(places.sum(place => Int(place.longitude.units)) / places.size),
+  }
+
+  expect chord(Circle.around(places.map(place => place.point())).center, average) < 1.0
+}

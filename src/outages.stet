@@ -45,6 +45,14 @@ pub spec fn Outage.covers_its_lines(self, network: Network) -> Bool {
   }
 }
 
+pub spec fn Outage.has_tight_radius(self, network: Network) -> Bool {
+  opaque
+
+  any report in @reports {
+    network.lines.get(report.line) is some(line) and @area.barely_reaches(line.point)
+  }
+}
+
 pub spec fn Outage.counts_each_line_once(self, network: Network) -> Bool {
   @line_count == range_list(0, network.lines.size).count(line => is_reported(@reports, line))
 }
@@ -57,6 +65,7 @@ pub spec fn Outage.is_accurate(self, network: Network) -> Bool {
   @names_nearest_piece(network)
     and @starts_at_first_report()
     and @covers_its_lines(network)
+    and @has_tight_radius(network)
     and @counts_each_line_once(network)
 }
 
@@ -220,7 +229,7 @@ pub fn find(network: Network, reports: [Report], thresholds: Thresholds) -> Find
   // Every report is in exactly one outage or is isolated, and none is made up.
   claim every report: Report { result.times_listed(report) == reports.count_of(report) }
 
-  // Each outage has the right equipment, start and count of lines, and an area that covers them.
+  // Each outage has the right equipment, start and count of lines, and an area that fits them.
   claim every outage in result.outages { outage.is_accurate(network) }
 
   // One household alone is never an outage.
