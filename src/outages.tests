@@ -24,6 +24,15 @@ test "the same lines can have two outages on one day" {
     == [Moment.epoch(), Moment.epoch() + 5h]
 }
 
+test "one line's repeat calls can join two outages into one" {
+  // Line 0 has a crowd with the early calls at minute 30, and with the late ones at minute 60.
+  network = network_at([0, 0, 0, 0, 0, 0])
+  calls: List<Report> = [call(0, 0), call(1, 0), call(2, 0), call(3, 90), call(4, 90), call(5, 90)]
+  repeats = [call(0, 30), call(0, 60)]
+  expect find(network, calls, usual).outages.map(outage => outage.line_count) == [3, 3]
+  expect find(network, calls + repeats, usual).outages.map(outage => outage.line_count) == [6]
+}
+
 test "a line whose whole crowd went to other outages is isolated" {
   // Line 0 is a core, with lines 1 and 2 on one side and 3 and 4 on the other. But each of those is
   // nearer to a core of the outage on its own side.
