@@ -31,7 +31,7 @@ other columns are ignored.
 | The reports, or standard input | `report`, `time`, `line` | A time needs its offset, as in `2027-01-08T10:30:00+01:00`. |
 
 It exits with 1 for a mistake in a file, with 2 for a wrong option or a file that can't be read, and
-with 3 if the output can't be written.
+with 3 if the output can't be written. A closed pipe, as with `| head`, ends it quietly with 141.
 
 ## How reports are grouped
 It uses DBSCAN, with a bar that rises with the density of subscribers.
@@ -43,13 +43,16 @@ It uses DBSCAN, with a bar that rises with the density of subscribers.
    that has a crowd, or is isolated if there's none.
 4. A cluster is an outage if it has more than one line. Otherwise its reports are isolated.
 
-The time taken grows with the number of pairs of neighbors. With a million lines, 140,000 reports
-took 3 seconds. When every line called within an hour, it took about a minute and 400 MB.
+The time taken grows with the number of pairs of neighbors, and with the subscribers around each crowd.
+With a million lines, 140,000 reports took 3 seconds. At `--radius 2000` they took half a minute, nearly
+all for one outage of 40,000 lines. When every line called within an hour, it took one to two minutes
+and 400 MB.
 
 ## What's proved
 These hold for every run that succeeds. They take the CSV, JSON and time libraries' own claims as given.
 
 **Reading** (src/sheet.stet, src/input.stet)
+- Each column that's used is in its file exactly once.
 - Each row of a file becomes exactly one piece of equipment, line or report, with a name of its own.
 - A piece has the parent that its row names, a line has its row's equipment, and a report has its row's
   time and line.
@@ -62,14 +65,15 @@ These hold for every run that succeeds. They take the CSV, JSON and time librari
 - The equipment that's named serves every line in the outage, and nothing nearer does. It's left
   unnamed only if nothing serves them all.
 - An outage starts at its first report, counts each line once, and has an area that covers them all.
+  With the same center, a radius of a meter less wouldn't.
 - Outages are listed by their start, and reports by time and then name.
 
 **What can't go wrong** (src/harms.stet)
-- If fewer than `--min-lines` lines call, there's no outage, however often they do.
+- If all the reports are about fewer than `--min-lines` lines, there's no outage, however often those call.
 - Every outage has a report with a full crowd around it. Part of that crowd may be nearer to another
   outage, so the outage itself is only sure to have two lines.
-- Reports that are all neighbors of each other, and are enough for a crowd around each, are in one
-  outage, whatever else is reported.
+- Reports about different lines that are all neighbors of each other, and are enough for a crowd around
+  each, are in one outage, whatever else is reported.
 - If some reports have no neighbor among the rest, no outage has some of each.
 - Adding subscribers who don't call never creates a crowd.
 
@@ -77,20 +81,23 @@ These hold for every run that succeeds. They take the CSV, JSON and time librari
 - The command groups all the reports that it read, with the options' thresholds, and prints those findings.
 - The JSON reads back as exactly the findings.
 - The text has one row for each report, with its name, time and line, under its own outage's heading or
-  under "Isolated". What the summary and the headings say is only tested.
+  under "Isolated". No cell is padded by more than 40 spaces. What the summary and the headings say is
+  only tested.
 
 ## What's checked on every run
 - That the library which puts equipment after its parents returns every piece once, and none too early.
   The command would panic otherwise.
 
 ## What's only tested
-- Reading the options, and opening the right files.
-- That valid input is accepted and the run finishes, and the messages and exit codes for bad input.
+- Reading the options, opening the right files, and passing all of their text on to be read.
+- That valid input is accepted and the run finishes in good time.
+- That a row with too few or too many cells is refused, and the messages and exit codes for bad input.
 - Turning latitudes and longitudes into points, which the proofs take as given. Distances are compared
   with the haversine formula.
-- Where an area is centered, and how tightly it fits.
-- The text's summary, its padding and each outage's heading (number, start, area, equipment and counts),
+- Where an area is centered.
+- The text's summary, its alignment and each outage's heading (number, start, area, equipment and counts),
   and the names of the JSON's fields.
 
 Random towns go through the whole command as untidy CSV files, and both outputs are compared with the
-plain model in src/model.tests. test/large.sh runs a million lines through the built program.
+plain model in src/model.tests. test/large.sh and test/trickle.sh run a million lines through the built
+program.

@@ -125,6 +125,7 @@ pub fn Grid.near(self, center: Point, start: Int, end: Int, enough: Int? = none)
   cubes = cubes_around(center, @radius)
   var found = List<Size>()
   for at, cube in cubes {
+    // What's found so far is the answer for the cubes so far.
     invariant found.all_distinct(index => index)
     invariant every index in found {
       start <= index < end
