@@ -74,3 +74,18 @@ pub fn Equipment.nearest_common(self, ends: [Size]) -> Size? {
 
   common
 }
+
+// How many of `ends` each piece serves.
+pub fn Equipment.count_served(self, ends: [Size]) -> List<Size> {
+  require every end in ends { end < @pieces.size }
+
+  var counts: List<Size> = List.filled(@pieces.size, 0)
+  for end in ends { counts[end] += 1 }
+
+  // A piece's count is complete by the time it's added to its parent's.
+  for at in reverse 0..@pieces.size {
+    if @pieces[at].parent is some(parent) { counts[parent] += counts[at] }
+  }
+
+  counts
+}

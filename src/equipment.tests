@@ -13,3 +13,14 @@ test "the nearest common piece is the lowest one above every end" {
   expect equipment.nearest_common([first_pole, second_pole, west]) == exchange
   expect equipment.nearest_common([first_pole, mast, second_pole]) is none
 }
+
+test "a piece serves the ends on it and on everything downstream" {
+  var equipment = Equipment.new()
+  exchange = equipment.add("exchange", none)
+  mast = equipment.add("mast", none)
+  cabinet = equipment.add("cabinet", exchange)
+  pole = equipment.add("pole", cabinet)
+  _ = equipment.add("spare pole", cabinet)
+
+  expect equipment.count_served([pole, exchange, mast, cabinet, pole]) == [4, 1, 3, 2, 0]
+}

@@ -10,6 +10,7 @@ import ./input
 import ./outages
 import ./output
 import ./sheet { Mistake }
+import ./tracing
 
 // Groups fault reports by place and time, to tell shared outages from isolated problems.
 data Options {
@@ -20,6 +21,7 @@ data Options {
   window: Window = 30m,      // how long apart neighboring reports may be
   min_lines: CrowdSize = 3,  // the fewest lines that make a crowd
   share: Percent = 2,        // a crowd also needs this share of the subscribers in the radius
+  trace: Bool,               // trace each outage to its equipment
   json: Bool,                // print JSON
 }
 
@@ -85,7 +87,12 @@ fn run(options: Options) {
   reports = load(options.reports?.file(), text => input.read_reports(text, network))
 
   Options { radius, window, min_lines, share, .. } = options
-  findings = outages.find(network, reports, Thresholds { radius, window, min_lines, share })
+  thresholds = Thresholds { radius, window, min_lines, share }
+  findings = if options.trace {
+    tracing.find(network, reports, thresholds)
+  } else {
+    outages.find(network, reports, thresholds)
+  }
 
   text = if options.json {
     output.as_json(network, findings)

@@ -101,6 +101,26 @@ test "the findings as JSON" with scenarios {
   })
 }
 
+test "--trace says how many subscribers the equipment serves, if any is named" with scenarios {
+  reports = "report,time,line\na,2027-01-08T09:00:00Z,L06\nb,2027-01-08T09:01:00Z,L07\n"
+  far_away = List.filled_by(1021, n => "M{n},0,0,POLE-3\n").join("")
+  with_example(() => {
+    command = "{town} --trace --min-lines 2"
+    write_file("lines.csv", example_lines + far_away)
+    expect run_command(command, input: reports).stdout
+      .contains("  Equipment  POLE-3\n  Serves     1,024 subscribers\n  2 reports")
+    expect run_command("{command} --json", input: reports).stdout
+      .contains(`"equipment":"POLE-3","subscribers":1024,"line_count":2`)
+
+    write_file("equipment.csv", example_equipment + "MAST,\n")
+    write_file("lines.csv", example_lines.replace("-3.5305,POLE-3", "-3.5305,MAST"))
+    expect run_command(command, input: reports).stdout
+      .contains("  Equipment  (none serves every line)\n  2 reports")
+    expect run_command("{command} --json", input: reports).stdout
+      .contains(`"equipment":null,"subscribers":null,"line_count":2`)
+  })
+}
+
 test "names can't send control characters to the terminal" with scenarios {
   with_example(() => {
     write_file("equipment.csv", example_equipment.replace("CAB-", "CAB\u{1b}"))

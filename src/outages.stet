@@ -15,8 +15,11 @@ pub data Outage {
   piece: Size?,  // The nearest equipment that the lines share.
 }
 
-// Both lists are in order of time.
-pub data Findings { outages: List<Outage>, isolated: List<Report> }
+pub data Findings {
+  outages: List<Outage>,            // In order of time.
+  isolated: List<Report>,           // In order of time.
+  subscribers: List<Size>? = none,  // How many lines each piece serves. Only tracing counts them.
+}
 
 pub spec fn serves_all(network: Network, piece: Int, reports: [Report]) -> Bool {
   every report in reports {

@@ -18,6 +18,11 @@ fn equipment_name(network: Network, outage: Outage) -> Text? {
   network.equipment.pieces[try outage.piece].name
 }
 
+// How many lines the outage's equipment serves, if it names any and they were counted.
+fn subscriber_count(findings: Findings, outage: Outage) -> Size? {
+  (try findings.subscribers)[try outage.piece]
+}
+
 fn degrees_text(angle: Degrees) -> Text { angle.text().without_trailing_zeros() }
 
 fn area_text(area: Circle) -> Text {
@@ -55,9 +60,10 @@ spec fn is_listing(text: [u8], network: Network, reports: [Report]) -> Bool {
   }
 }
 
-spec fn is_section(text: [u8], network: Network, index: Size, outage: Outage) -> Bool {
+spec fn is_section(text: [u8], network: Network, findings: Findings, index: Size) -> Bool {
+  outage = findings.outages.get(index) else return false
   any listing: Text {
-    text == heading_text(network, index, outage) + listing
+    text == heading_text(network, findings, index) + listing
       and is_listing(listing, network, outage.reports)
   }
 }
@@ -73,7 +79,7 @@ spec fn is_page(
   heading = if findings.isolated.is_empty() { "" } else { "\nIsolated\n" }
   text == summary_text(findings) + sections.join("") + heading + listing
     and sections.size == findings.outages.size
-    and (every at, section in sections { is_section(section, network, at, findings.outages[at]) })
+    and (every at, section in sections { is_section(section, network, findings, at) })
     and is_listing(listing, network, findings.isolated)
 }
 
@@ -110,20 +116,25 @@ fn reports_text(network: Network, reports: [Report]) -> Text {
   reports.map(report => row_text(network, report, widths)).join("")
 }
 
-fn heading_text(network: Network, index: Size, outage: Outage) -> Text {
+fn heading_text(network: Network, findings: Findings, index: Size) -> Text {
+  outage = findings.outages[index]
   equipment = equipment_name(network, outage) else "(none serves every line)"
   var text = "\nOutage {index + 1}\n"
   text += "  Start      {Timestamp.of(outage.start)}\n"
   text += "  Area       {area_text(outage.area)}\n"
   text += "  Equipment  {replace_control_chars(equipment)}\n"
+  if subscriber_count(findings, outage) is some(count) {
+    text += "  Serves     {count.with_commas()} subscribers\n"
+  }
+
   text += "  {outage.reports.size.with_commas()} reports about {outage.line_count.with_commas()} lines\n"
   text
 }
 
-fn outage_text(network: Network, index: Size, outage: Outage) -> Text {
-  claim is_section(result, network, index, outage)
+fn outage_text(network: Network, findings: Findings, index: Size) -> Text {
+  claim is_section(result, network, findings, index)
 
-  heading_text(network, index, outage) + reports_text(network, outage.reports)
+  heading_text(network, findings, index) + reports_text(network, findings.outages[index].reports)
 }
 
 fn summary_text(findings: Findings) -> Text {
@@ -139,8 +150,7 @@ pub fn as_text(network: Network, findings: Findings) -> Text {
     any listing: Text { is_page(result, network, findings, sections, listing) }
   }
 
-  shared =
-    List.filled_by(findings.outages.size, at => outage_text(network, at, findings.outages[at]))
+  shared = List.filled_by(findings.outages.size, at => outage_text(network, findings, at))
   heading = if findings.isolated.is_empty() { "" } else { "\nIsolated\n" }
   isolated = reports_text(network, findings.isolated)
   summary_text(findings) + shared.join("") + heading + isolated
@@ -153,6 +163,7 @@ data JsonOutage {
   start: Timestamp,
   area: JsonArea,
   equipment: Text?,
+  subscribers: Size??,  // Left out unless they were counted, and null if no equipment is named.
   line_count: Size,
   reports: List<JsonReport>,
 }
@@ -173,19 +184,27 @@ spec fn show_each(entries: [JsonReport], network: Network, reports: [Report]) ->
   entries.size == reports.size and every at, entry in entries { entry.shows(network, reports[at]) }
 }
 
-spec fn JsonOutage.shows(self, network: Network, outage: Outage) -> Bool {
+spec fn shows_subscribers(field: Size??, findings: Findings, outage: Outage) -> Bool {
+  counts = findings.subscribers else return field is none
+  shown = field else return false
+  piece = outage.piece else return shown is none
+  counts.get(piece) is some(count) and shown == count
+}
+
+spec fn JsonOutage.shows(self, network: Network, findings: Findings, outage: Outage) -> Bool {
   @start == Timestamp.of(outage.start)
     and @area.latitude == outage.area.center.latitude
     and @area.longitude == outage.area.center.longitude
     and @area.radius_meters == outage.area.radius
     and names_piece(@equipment, network, outage)
+    and shows_subscribers(@subscribers, findings, outage)
     and @line_count == outage.line_count
     and show_each(@reports, network, outage.reports)
 }
 
 spec fn JsonFindings.shows(self, network: Network, findings: Findings) -> Bool {
   @outages.size == findings.outages.size
-    and (every at, entry in @outages { entry.shows(network, findings.outages[at]) })
+    and (every at, entry in @outages { entry.shows(network, findings, findings.outages[at]) })
     and show_each(@isolated, network, findings.isolated)
 }
 
@@ -199,8 +218,8 @@ fn json_reports(network: Network, reports: [Report]) -> List<JsonReport> {
   })
 }
 
-fn json_outage(network: Network, outage: Outage) -> JsonOutage {
-  claim result.shows(network, outage)
+fn json_outage(network: Network, findings: Findings, outage: Outage) -> JsonOutage {
+  claim result.shows(network, findings, outage)
 
   Circle { center, radius } = outage.area
   JsonOutage {
@@ -211,6 +230,11 @@ fn json_outage(network: Network, outage: Outage) -> JsonOutage {
       radius_meters: radius,
     },
     equipment: equipment_name(network, outage),
+    subscribers: if findings.subscribers is none {
+      none
+    } else {
+      some(subscriber_count(findings, outage))
+    },
     line_count: outage.line_count,
     reports: json_reports(network, outage.reports),
   }
@@ -224,7 +248,7 @@ pub fn as_json(network: Network, findings: Findings) -> Text {
   }
 
   document = JsonFindings {
-    outages: findings.outages.map(outage => json_outage(network, outage)),
+    outages: findings.outages.map(outage => json_outage(network, findings, outage)),
     isolated: json_reports(network, findings.isolated),
   }
 
