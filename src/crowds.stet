@@ -45,8 +45,8 @@ pub proof fn density_raises_the_bar(
 pub type Neighborhoods {
   pub readonly reports: List<Report>,
   pub readonly thresholds: Thresholds,
-  subscribers: Grid,  // A point for each line.
-  callers: Grid,      // A point for each report.
+  subscribers: Frozen<Grid>,  // A point for each line.
+  callers: Grid,              // A point for each report.
 }
   claim @subscribers.radius == @thresholds.radius and @callers.radius == @thresholds.radius
   claim @callers.points.size == @reports.size
@@ -72,10 +72,21 @@ pub fn Neighborhoods.new(
 
   in_order = reports.sorted()
   Neighborhoods {
-    subscribers: Grid.new(lines.map(line => line.point), thresholds.radius),
+    subscribers: Frozen.of(Grid.new(lines.map(line => line.point), thresholds.radius)),
     callers: Grid.new(in_order.map(report => lines[report.line].point), thresholds.radius),
     reports: in_order,
     thresholds,
+  }
+}
+
+// The neighborhoods of other reports among the same subscribers, who aren't filed all over again.
+pub fn Neighborhoods.with_reports(self, reports: [Report]) -> Neighborhoods {
+  in_order = reports.sorted()
+  Neighborhoods {
+    subscribers: @subscribers,
+    callers: Grid.new(in_order.map(report => @subscribers.points[report.line]), @thresholds.radius),
+    reports: in_order,
+    thresholds: @thresholds,
   }
 }
 

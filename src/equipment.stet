@@ -1,4 +1,5 @@
 // The network's equipment. Each piece is fed by at most one other, its parent.
+import sorted { SortedMap }
 
 // Pieces are referred to by their index. A piece that has no parent is the top of its own tree.
 pub data Piece { name: Text, parent: Size? }
@@ -26,6 +27,15 @@ pub spec fn Equipment.serves(self, upper: Int, lower: Int) -> Bool {
 
   piece = @pieces.get(lower) else return false
   upper == lower or (piece.parent is some(parent) and @serves(upper, parent))
+}
+
+// The same as `serves`, for code that runs.
+pub fn Equipment.feeds(self, upper: Size, lower: Size) -> Bool {
+  require lower < @pieces.size
+
+  var at = lower
+  while at > upper { at = @pieces[at].parent else return false }
+  at == upper
 }
 
 // The lowest piece that serves both, or none if they're in different trees.
@@ -88,4 +98,20 @@ pub fn Equipment.count_served(self, ends: [Size]) -> List<Size> {
   }
 
   counts
+}
+
+// The last piece that serves at least `needed` of `ends`. If that's more than half of them, such
+// pieces are all on one route, so this is the one farthest downstream.
+pub fn Equipment.lowest_serving(self, ends: [Size], needed: Int) -> Size? {
+  require needed > 0, every end in ends { end < @pieces.size }
+
+  // This counts as `count_served` does, but visits only the pieces between the ends and the answer.
+  var counts = SortedMap<Size, Int>.new()
+  for end in ends { counts.get_or_insert(end, 0) += 1 }
+  while counts.pop_last() is some(last) {
+    if last.value >= needed { return last.key }
+    if @pieces[last.key].parent is some(parent) { counts.get_or_insert(parent, 0) += last.value }
+  }
+
+  none
 }

@@ -24,3 +24,15 @@ test "a piece serves the ends on it and on everything downstream" {
 
   expect equipment.count_served([pole, exchange, mast, cabinet, pole]) == [4, 1, 3, 2, 0]
 }
+
+test "the lowest piece that serves enough of the ends" {
+  var equipment = Equipment.new()
+  exchange = equipment.add("exchange", none)
+  cabinet = equipment.add("cabinet", exchange)
+  pole = equipment.add("pole", cabinet)
+  mast = equipment.add("mast", none)
+
+  ends = [pole, mast, pole, exchange, pole, cabinet, pole]
+  expect [4, 5, 6, 7].map(needed => equipment.lowest_serving(ends, needed))
+    == [pole, cabinet, exchange, none]
+}

@@ -26,8 +26,8 @@ fn position_from(corner: Position, flat: Point) -> Position {
   }
 }
 
-pub fn Export.random(edit rng: Rng) -> Export {
-  var town = Town.random(edit rng)
+pub fn Export.of(flat: Town, edit rng: Rng) -> Export {
+  var town = flat
   corner = corners[rng.below(corners.size)]
   positions = town.homes.map(home => position_from(corner, home.point))
   for at, position in positions { town.homes[at].point = position.point() }
@@ -85,7 +85,9 @@ pub fn Export.reports_csv(self, edit rng: Rng) -> Text {
 
 pub fn Export.options(self) -> Text {
   Town { radius, window, min_lines, percent, .. } = @town
-  "--radius {radius} --window {window}m --min-lines {min_lines} --share {percent}"
+  usual = "--radius {radius} --window {window}m --min-lines {min_lines} --share {percent}"
+  trace = @town.trace else return usual
+  "{usual} --trace --agree {trace.agree}"
 }
 
 // The JSON, as another program would declare it.
@@ -96,6 +98,7 @@ pub data Section {
   start: Timestamp,
   area: Area,
   equipment: Text?,
+  subscribers: Int??,
   line_count: Int,
   reports: List<Entry>,
 }
@@ -126,6 +129,7 @@ fn Export.section(self, incident: Incident, printed: Area) -> Section {
     start: time_at(incident.start),
     area: Area { ..printed, radius_meters },
     equipment: incident.piece.map(piece => piece_name(piece)),
+    subscribers: if @town.trace is none { none } else { some(incident.subscribers) },
     line_count: incident.homes,
     reports: @entries(incident.calls),
   }
@@ -161,8 +165,9 @@ pub fn Document.lines(self) -> List<Text> {
       "Start {section.start}",
       "Area within {radius_meters} m of {center.join(", ")}",
       "Equipment {section.equipment else "(none serves every line)"}",
-      "{section.reports.size} reports about {section.line_count} lines",
     ])
+    if section.subscribers is some(some(count)) { lines.push("Serves {count} subscribers") }
+    lines.push("{section.reports.size} reports about {section.line_count} lines")
     lines.append(rows(section.reports))
   }
 

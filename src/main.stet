@@ -10,7 +10,8 @@ import ./input
 import ./outages
 import ./output
 import ./sheet { Mistake }
-import ./tracing
+import ./strays { Agreement }
+import ./tracing { Tracing }
 
 // Groups fault reports by place and time, to tell shared outages from isolated problems.
 data Options {
@@ -22,12 +23,18 @@ data Options {
   min_lines: CrowdSize = 3,  // the fewest lines that make a crowd
   share: Percent = 2,        // a crowd also needs this share of the subscribers in the radius
   trace: Bool,               // trace each outage to its equipment
+  agree: Agreement?,         // the share of lines that --trace needs on a piece (80 by default)
   json: Bool,                // print JSON
-}
+} where trace or agree is none, "--agree needs --trace"
 
 Options is cli.Cli {
-  reports as "REPORTS", radius as "--radius METERS", share as "--share PERCENT"
+  reports as "REPORTS",
+  radius as "--radius METERS",
+  share as "--share PERCENT",
+  agree as "--agree PERCENT"
 }
+
+const default_agree = 80
 
 const bad_input = 1
 const read_failed = 2
@@ -89,7 +96,7 @@ fn run(options: Options) {
   Options { radius, window, min_lines, share, .. } = options
   thresholds = Thresholds { radius, window, min_lines, share }
   findings = if options.trace {
-    tracing.find(network, reports, thresholds)
+    tracing.find(network, reports, thresholds, Tracing { agree: options.agree else default_agree })
   } else {
     outages.find(network, reports, thresholds)
   }

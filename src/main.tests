@@ -3,6 +3,7 @@ import json
 import random
 import server/scenarios { CommandResult, run_command, start_command, write_file }
 import ./exports { Document, Export }
+import ./model { Town }
 
 const example_equipment: Str = embed "../example/equipment.csv"
 const example_lines: Str = embed "../example/lines.csv"
@@ -64,12 +65,38 @@ test "the defaults are the ones in README.md" with scenarios {
   })
 }
 
+test "the defaults for tracing are the ones in README.md and in the help" with scenarios {
+  expect default_agree == 80
+  with_example(() => {
+    help = run_command("--help").stdout.lines()
+    expect help.any(line => line.contains("--agree") and line.contains("(80 by default)"))
+  })
+}
+
 test "a threshold that makes no sense is refused" with scenarios {
   option = each("--radius=0", "--window=-1s", "--min-lines=1", "--share=101", "--share=-1")
   with_example(() => {
     outcome = run_command("{town} reports.csv {option}")
     expect outcome.exit_code == 2 and outcome.stdout == ""
     expect outcome.stderr.contains(option.cut('=').0)
+  })
+}
+
+test "a bad value for tracing is refused" with scenarios {
+  option = each("--agree=50", "--agree=101", "--agree=80.5", "--agree=most")
+  with_example(() => {
+    outcome = run_command("{town} reports.csv --trace {option}")
+    expect outcome.exit_code == 2 and outcome.stdout == ""
+    expect outcome.stderr.contains(option.cut('=').0)
+  })
+}
+
+test "an option for tracing needs --trace, even at its default" with scenarios {
+  option = "--agree 80"
+  with_example(() => {
+    outcome = run_command("{town} reports.csv {option}")
+    expect outcome.exit_code == 2 and outcome.stdout == ""
+    expect outcome.stderr.contains("needs --trace")
   })
 }
 
@@ -183,7 +210,10 @@ test "a reader that goes away ends the tool with 141" with scenarios {
 test "from untidy files, the JSON and the text both say what the model does" (seed: u64)
     with scenarios {
   var rng = random.new(seed)
-  export = Export.random(edit rng)
+  export = Export.of(
+    if each(false, true) { Town.random_traced(edit rng) } else { Town.random(edit rng) },
+    edit rng,
+  )
   with_example(() => {
     write_file("equipment.csv", Export.equipment_csv(edit rng))
     write_file("lines.csv", export.lines_csv(edit rng))
@@ -199,4 +229,114 @@ test "from untidy files, the JSON and the text both say what the model does" (se
     expect as_text.exit_code == 0 and as_text.stderr == ""
     expect as_text.stdout.lines().map(line => line.words().list().join(" ")) == document.lines()
   })
+}
+
+// The owner's cases for --trace are all in this village.
+const village_equipment = """
+  equipment,parent
+  EX,
+  CAB-A,EX
+  CAB-B,EX
+  POLE-A1,CAB-A
+  POLE-A2,CAB-A
+  POLE-A3,CAB-A
+  POLE-B1,CAB-B
+  POLE-B2,CAB-B
+  OTHER,
+
+  """
+
+const village_lines = """
+  line,latitude,longitude,equipment
+  A1,50.7200,-3.5200,POLE-A1
+  A2,50.7202,-3.5200,POLE-A1
+  A3,50.7204,-3.5200,POLE-A1
+  A4,50.7206,-3.5200,POLE-A2
+  A5,50.7208,-3.5200,POLE-A2
+  A6,50.7210,-3.5200,POLE-A2
+  B1,50.7212,-3.5200,POLE-B1
+  B2,50.7214,-3.5200,POLE-B1
+  B3,50.7216,-3.5200,POLE-B2
+  X1,50.7218,-3.5200,OTHER
+  A7,50.7400,-3.5200,POLE-A3
+  A8,50.7402,-3.5200,POLE-A3
+  A9,50.7404,-3.5200,POLE-A3
+
+  """
+
+// `calls` has each report's name, time of day and line, as in "R02 09:00:30 A2, R01 09:00 A1".
+fn expect_traced(calls: Str, options: Str, expected: Str) {
+  var reports = "report,time,line\n"
+  for call in calls.split(',') {
+    [name, clock, line] = call.words().list() else panic("a call has three parts")
+    reports += "{name},2027-01-08T{clock}{if clock.size == 5 { ":00" } else { "" }}Z,{line}\n"
+  }
+
+  with_example(() => {
+    write_file("equipment.csv", village_equipment)
+    write_file("lines.csv", village_lines)
+    write_file("reports.csv", reports)
+    expect run_command("{town} reports.csv --trace {options}") == CommandResult { stdout: expected }
+  })
+}
+
+test "a stray leaves, however often it called" with scenarios {
+  calls = "R07 09:10 B1, R06 09:08 A5, R05 09:05 A4, R04 09:03 B1, R03 09:02 A2, R02 09:00 A1, "
+    + "R01 08:50 B1"
+  expected = """
+    7 reports: 4 in 1 outage, 3 isolated
+
+    Outage 1
+      Start      2027-01-08T09:00:00Z
+      Area       within 45 m of 50.7204, -3.52
+      Equipment  CAB-A
+      Serves     9 subscribers
+      4 reports about 4 lines
+        R02  2027-01-08T09:00:00Z  A1
+        R03  2027-01-08T09:02:00Z  A2
+        R05  2027-01-08T09:05:00Z  A4
+        R06  2027-01-08T09:08:00Z  A5
+
+    Isolated
+        R01  2027-01-08T08:50:00Z  B1
+        R04  2027-01-08T09:03:00Z  B1
+        R07  2027-01-08T09:10:00Z  B1
+
+    """
+  expect_traced(calls, "", expected)
+}
+
+test "strays can form an outage, which has strays of its own" with scenarios {
+  calls = "R09 09:08 X1, R08 09:07 A6, R07 09:06 B3, R06 09:05 A5, R05 09:04 B2, R04 09:03 A4, "
+    + "R03 09:02 A2, R02 09:01 B1, R01 09:00 A1"
+  expected = """
+    9 reports: 8 in 2 outages, 1 isolated
+
+    Outage 1
+      Start      2027-01-08T09:00:00Z
+      Area       within 58 m of 50.72052, -3.52
+      Equipment  CAB-A
+      Serves     9 subscribers
+      5 reports about 5 lines
+        R01  2027-01-08T09:00:00Z  A1
+        R03  2027-01-08T09:02:00Z  A2
+        R04  2027-01-08T09:03:00Z  A4
+        R06  2027-01-08T09:05:00Z  A5
+        R08  2027-01-08T09:07:00Z  A6
+
+    Outage 2
+      Start      2027-01-08T09:01:00Z
+      Area       within 23 m of 50.7214, -3.52
+      Equipment  CAB-B
+      Serves     3 subscribers
+      3 reports about 3 lines
+        R02  2027-01-08T09:01:00Z  B1
+        R05  2027-01-08T09:04:00Z  B2
+        R07  2027-01-08T09:06:00Z  B3
+
+    Isolated
+        R09  2027-01-08T09:08:00Z  X1
+
+    """
+  expect_traced(calls, "--agree 55", expected)
 }

@@ -1,14 +1,18 @@
-// Compares `outages.find` with a slow, plain version of the rules, on small random towns.
+// Compares `outages.find` and `tracing.find` with a slow, plain version of the rules, on small
+// random towns.
 import random { Rng }
 import ./crowds { Percent, Thresholds }
 import ./equipment { Equipment }
 import ./geo { Point }
 import ./network { Line, Network, Report }
 import ./outages { Findings }
+import ./tracing { Tracing }
 
 // `route` lists a home's equipment, from the nearest up.
 pub data Home { point: Point, route: List<Size> }
 pub data Call { name: Text, minute: Int, home: Size }
+
+pub data Trace { agree: Int }
 
 pub data Town {
   homes: List<Home>,
@@ -17,9 +21,10 @@ pub data Town {
   window: Int,
   min_lines: Int,
   percent: Int,
+  trace: Trace? = none,
 }
 
-pub data Incident { calls: List<Text>, homes: Int, start: Int, piece: Size? }
+pub data Incident { calls: List<Text>, homes: Int, start: Int, piece: Size?, subscribers: Int? }
 pub data Verdict { incidents: List<Incident>, isolated: List<Text> }
 
 // The route up from each piece. There are two trees.
@@ -56,6 +61,20 @@ pub fn Town.random(edit rng: Rng) -> Town {
     min_lines: 2 + rng.below(4),
     percent: rng.below(4) * 20,
   }
+}
+
+// Some homes are wired to far-off equipment, and the calls go on for longer.
+pub fn Town.random_traced(edit rng: Rng) -> Town {
+  var town = Town.random(edit rng)
+  for edit home in town.homes {
+    if rng.below(3) == 0 { home.route = routes[rng.below(routes.size)] }
+  }
+
+  shifts = 1 + rng.below(3)
+  for edit call in town.calls { call.minute += rng.below(shifts) * 60 }
+  town.calls.sort_by(call => (call.minute, call.name))
+  town.trace = Trace { agree: [51, 60, 75, 80, 100][rng.below(5)] }
+  town
 }
 
 // In square centimeters.
@@ -99,29 +118,63 @@ fn Town.nearest_core(self, cores: [Call], call: Call) -> Call? {
     .min_by(core => (@gap(call, core), core.minute, core.name))
 }
 
-fn Town.describe(self, calls: [Call]) -> Incident {
-  Incident {
-    calls: calls.map(call => call.name),
-    homes: count_homes(calls),
-    start: calls[0].minute,
-    piece: @homes[calls[0].home].route.first_where(
-      piece => calls.all(call => @homes[call.home].route.has(piece))
-    ),
-  }
-}
-
-pub fn Town.expected(self) -> Verdict {
+fn Town.clusters(self) -> List<List<Call>> {
   cores = @calls.filter(call => @is_crowded(call))
-  clusters = @group(cores)
+  @group(cores)
     .map(
       group => @calls.filter(call => @nearest_core(cores, call) is some(core) and group.has(core))
     )
     .filter(calls => count_homes(calls) > 1)
-    .sorted_by(calls => (calls[0].minute, calls[0].name))
-  clustered = clusters.flatten()
+}
+
+fn Town.serves(self, piece: Size, call: Call) -> Bool { @homes[call.home].route.has(piece) }
+
+fn Town.common_piece(self, calls: [Call]) -> Size? {
+  @homes[calls[0].home].route.first_where(piece => calls.all(call => @serves(piece, call)))
+}
+
+fn Town.count_served(self, piece: Size) -> Int { @homes.count(home => home.route.has(piece)) }
+
+fn Town.calls_outside(self, clusters: [List<Call>]) -> List<Call> {
+  @calls.filter(call => not clusters.any(cluster => cluster.has(call)))
+}
+
+// What's left of a cluster when its strays leave, and the clusters that they form.
+fn Town.without_strays(self, cluster: List<Call>, agree: Int) -> List<List<Call>> {
+  agreed = routes.filter(route => {
+    served = cluster.filter(call => @serves(route[0], call))
+    count_homes(served) * 100 >= count_homes(cluster) * agree
+  })
+
+  longest = agreed.max_by(route => route.size) else return [cluster]
+  piece = longest[0]
+  strays = cluster.filter(call => not @serves(piece, call))
+  formed = Town { ..self, calls: strays }.clusters()
+  [cluster.filter(call => @serves(piece, call))]
+    + formed.flat_map(calls => @without_strays(calls, agree))
+}
+
+fn Town.traced_clusters(self, trace: Trace) -> List<List<Call>> {
+  @clusters().flat_map(cluster => @without_strays(cluster, trace.agree))
+}
+
+fn Town.describe(self, calls: [Call]) -> Incident {
+  piece = @common_piece(calls)
+  Incident {
+    calls: calls.map(call => call.name),
+    homes: count_homes(calls),
+    start: calls[0].minute,
+    piece,
+    subscribers: if @trace is none { none } else { piece.map(named => @count_served(named)) },
+  }
+}
+
+pub fn Town.expected(self) -> Verdict {
+  found = if @trace is some(trace) { @traced_clusters(trace) } else { @clusters() }
+  clusters = found.sorted_by(calls => (calls[0].minute, calls[0].name))
   Verdict {
     incidents: clusters.map(calls => @describe(calls)),
-    isolated: @calls.filter(call => not clustered.has(call)).map(call => call.name),
+    isolated: @calls_outside(clusters).map(call => call.name),
   }
 }
 
@@ -145,7 +198,9 @@ fn Town.findings(self, edit rng: Rng) -> Findings {
     share: Percent.units(@percent * 100),
   }
 
-  outages.find(Network { equipment, lines }, reports, thresholds)
+  network = Network { equipment, lines }
+  trace = @trace else return outages.find(network, reports, thresholds)
+  tracing.find(network, reports, thresholds, Tracing { agree: trace.agree })
 }
 
 fn Verdict.of(findings: Findings) -> Verdict {
@@ -154,6 +209,11 @@ fn Verdict.of(findings: Findings) -> Verdict {
     homes: outage.line_count,
     start: outage.start.seconds() / 60,
     piece: outage.piece,
+    subscribers: if (findings.subscribers, outage.piece) is (some(counts), some(piece)) {
+      Int(counts[piece])
+    } else {
+      none
+    },
   })
 
   Verdict { incidents, isolated: findings.isolated.map(report => report.name) }
@@ -167,9 +227,17 @@ test "the findings match the model's, in any order" (seed: u64) {
   expect town.findings(edit rng) == findings
 }
 
+test "the traced findings match the model's, in any order" (seed: u64) {
+  var rng = random.new(seed)
+  town = Town.random_traced(edit rng)
+  findings = town.findings(edit rng)
+  expect Verdict.of(findings) == town.expected()
+  expect town.findings(edit rng) == findings
+}
+
 test "a second call at the same time from every caller changes no outage" (seed: u64) {
   var rng = random.new(seed)
-  town = Town.random(edit rng)
+  town = if each(false, true) { Town.random_traced(edit rng) } else { Town.random(edit rng) }
   repeats = town.calls.map(call => Call { ..call, name: "{call.name} again" })
   once = town.findings(edit rng).outages
   twice = Town { ..town, calls: town.calls + repeats }.findings(edit rng).outages

@@ -101,7 +101,7 @@ fn has_several_lines(reports: [Report]) -> Bool {
   reports.any(report => report.line != reports[0].line)
 }
 
-fn Outage.of(network: Network, take reports: List<Report>) -> Outage {
+pub fn Outage.of(network: Network, take reports: List<Report>) -> Outage {
   require not reports.is_empty(), every report in reports { report.line < network.lines.size }
   claim result.reports == old reports and result.is_accurate(network)
 
@@ -187,7 +187,13 @@ pub spec fn Findings.are_in_order(self) -> Bool {
     and every outage in @outages { is_in_order(outage.reports) }
 }
 
-fn Findings.of(network: Network, nearby: Neighborhoods) -> Findings {
+// Puts the outages in the order of their first reports, and the isolated reports in order of time.
+pub fn Findings.sort(edit self) {
+  @outages.sort_by(outage => outage.reports[0])
+  @isolated.sort()
+}
+
+pub fn Findings.of(network: Network, nearby: Neighborhoods) -> Findings {
   claim every report: Report {
     result.times_listed(report) == nearby.reports.count_of(report)
   }

@@ -1,11 +1,22 @@
 // What --trace does: it groups the reports as usual, and then traces each outage to its equipment.
-import ./crowds { Thresholds }
+import ./crowds { Neighborhoods, Thresholds }
 import ./network { Network, Report }
 import ./outages { Findings }
+import ./strays { Agreement }
 
-pub fn find(network: Network, reports: [Report], thresholds: Thresholds) -> Findings {
+pub data Tracing { agree: Agreement }
+
+pub fn find(
+  network: Network,
+  reports: [Report],
+  thresholds: Thresholds,
+  tracing: Tracing,
+) -> Findings {
   require every report in reports { report.line < network.lines.size }
 
-  subscribers = network.equipment.count_served(network.lines.map(line => line.piece))
-  Findings { ..outages.find(network, reports, thresholds), subscribers }
+  nearby = Neighborhoods.new(network.lines, reports, thresholds)
+  var findings = strays.separate(network, nearby, tracing.agree)
+  findings.subscribers = network.equipment.count_served(network.lines.map(line => line.piece))
+  findings.sort()
+  findings
 }
