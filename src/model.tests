@@ -154,8 +154,20 @@ fn Town.without_strays(self, cluster: List<Call>, agree: Int) -> List<List<Call>
     + formed.flat_map(calls => @without_strays(calls, agree))
 }
 
+// The clusters that these calls would form if the homes directly on a piece were the only ones.
+fn Town.clusters_on(self, piece: Size, calls: [Call]) -> List<List<Call>> {
+  var town = Town { ..self, calls: calls.filter(call => @homes[call.home].route[0] == piece) }
+  for edit home in town.homes {
+    if home.route[0] != piece { home.point = Point { x: 0, y: 0, z: 0 } }  // Far from any call.
+  }
+
+  town.clusters()
+}
+
 fn Town.traced_clusters(self, trace: Trace) -> List<List<Call>> {
-  @clusters().flat_map(cluster => @without_strays(cluster, trace.agree))
+  large = @clusters().flat_map(cluster => @without_strays(cluster, trace.agree))
+  small = routes.flat_map(route => @clusters_on(route[0], @calls_outside(large)))
+  large + small
 }
 
 fn Town.describe(self, calls: [Call]) -> Incident {

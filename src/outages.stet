@@ -130,6 +130,11 @@ spec fn labeled(reports: [Report], labels: [Label?], label: Label?) -> [Report] 
   }
 }
 
+// The reports with this label are noise, or all about one line.
+spec fn is_no_outage(label: Label?, members: [Report]) -> Bool {
+  label is none or every report in members { report.line == members[0].line }
+}
+
 // The reports that have each label. The groups are in the order of their first reports.
 fn group_by_label(reports: [Report], labels: [Label?]) -> Map<Label?, List<Report>> {
   require labels.size == reports.size
@@ -193,18 +198,25 @@ pub fn Findings.sort(edit self) {
   @isolated.sort()
 }
 
-pub fn Findings.of(network: Network, nearby: Neighborhoods) -> Findings {
-  claim every report: Report {
-    result.times_listed(report) == nearby.reports.count_of(report)
-  }
+// Makes an outage of the reports that have each label, and isolates the rest.
+pub fn Findings.of_labels(network: Network, reports: [Report], labels: [Label?]) -> Findings {
+  claim every report: Report { result.times_listed(report) == reports.count_of(report) }
 
   claim every outage in result.outages { outage.is_accurate(network) and outage.is_shared() }
-  claim every outage in result.outages { is_cluster(nearby.region(), outage.reports) }
-  claim every report in result.isolated { is_alone(nearby.region(), report) }
-  claim result.are_in_order()
+  claim every outage in result.outages {
+    any label: Label { outage.reports == labeled(reports, labels, label) }
+  }
 
-  labels = dbscan.cluster(nearby)
-  groups = group_by_label(nearby.reports, labels).entry_list()
+  claim every report in result.isolated {
+    any label: Label? {
+      labeled(reports, labels, label).has(report)
+        and is_no_outage(label, labeled(reports, labels, label))
+    }
+  }
+
+  claim if is_in_order(reports) { result.are_in_order() }
+
+  groups = group_by_label(reports, labels).entry_list()
   var findings = Findings { outages: [], isolated: [] }
   for at, group in groups {
     invariant every report: Report {
@@ -217,8 +229,7 @@ pub fn Findings.of(network: Network, nearby: Neighborhoods) -> Findings {
 
     invariant start_in_order(findings.outages.map(outage => outage.reports))
 
-    proof labeled_keeps_order(nearby.reports, labels, group.key)
-    proof label_is_cluster(nearby.region(), labels, group.key, group.value)
+    proof labeled_keeps_order(reports, labels, group.key)
 
     // A cluster can be left with one line, if the rest of its crowd is nearer to other clusters.
     if group.key is not none and has_several_lines(group.value) {
@@ -230,6 +241,26 @@ pub fn Findings.of(network: Network, nearby: Neighborhoods) -> Findings {
 
   findings.isolated.sort()
   findings
+}
+
+pub fn Findings.of(network: Network, nearby: Neighborhoods) -> Findings {
+  claim every report: Report {
+    result.times_listed(report) == nearby.reports.count_of(report)
+  }
+
+  claim every outage in result.outages { outage.is_accurate(network) and outage.is_shared() }
+  claim every outage in result.outages { is_cluster(nearby.region(), outage.reports) }
+  claim every report in result.isolated { is_alone(nearby.region(), report) }
+  claim result.are_in_order()
+
+  labels = dbscan.cluster(nearby)
+  prove every label: Label? {
+    fits_label(nearby.region(), label, labeled(nearby.reports, labels, label))
+  } by {
+    label_is_cluster(nearby.region(), labels, label, labeled(nearby.reports, labels, label))
+  }
+
+  Findings.of_labels(network, nearby.reports, labels)
 }
 
 pub fn find(network: Network, reports: [Report], thresholds: Thresholds) -> Findings {

@@ -2,6 +2,7 @@
 import ./crowds { Neighborhoods, Thresholds }
 import ./network { Network, Report }
 import ./outages { Findings }
+import ./small_faults
 import ./strays { Agreement }
 
 pub data Tracing { agree: Agreement }
@@ -16,6 +17,7 @@ pub fn find(
 
   nearby = Neighborhoods.new(network.lines, reports, thresholds)
   var findings = strays.separate(network, nearby, tracing.agree)
+  findings = small_faults.find(network, findings, thresholds)
   findings.subscribers = network.equipment.count_served(network.lines.map(line => line.piece))
   findings.sort()
   findings

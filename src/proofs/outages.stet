@@ -14,12 +14,16 @@ proof fn labeled_members(reports: [Report], labels: [Label?], label: Label?) {
   if reports.size > 0 { labeled_members(reports[..reports.size - 1], labels, label) }
 }
 
+spec fn fits_label(region: Region, label: Label?, members: [Report]) -> Bool {
+  (if label is not none { is_cluster(region, members) })
+    and if is_no_outage(label, members) {
+      every report in members { is_alone(region, report) }
+    }
+}
+
 proof fn label_is_cluster(region: Region, labels: [Label?], label: Label?, members: [Report]) {
   require dbscan.follows_rules(region, labels), members == labeled(region.reports, labels, label)
-  claim if label is not none { is_cluster(region, members) }
-  claim if label is none or every report in members { report.line == members[0].line } {
-    every report in members { is_alone(region, report) }
-  }
+  claim fits_label(region, label, members)
 
   labeled_members(region.reports, labels, label)
 }
