@@ -87,7 +87,7 @@ pub fn Export.options(self) -> Text {
   Town { radius, window, min_lines, percent, .. } = @town
   usual = "--radius {radius} --window {window}m --min-lines {min_lines} --share {percent}"
   trace = @town.trace else return usual
-  "{usual} --trace --agree {trace.agree}"
+  "{usual} --trace --agree {trace.agree} --hold {trace.hold}m"
 }
 
 // The JSON, as another program would declare it.

@@ -24,8 +24,9 @@ data Options {
   share: Percent = 2,        // a crowd also needs this share of the subscribers in the radius
   trace: Bool,               // trace each outage to its equipment
   agree: Agreement?,         // the share of lines that --trace needs on a piece (80 by default)
+  hold: Window?,             // how long --trace waits for follow-ups (2h by default)
   json: Bool,                // print JSON
-} where trace or agree is none, "--agree needs --trace"
+} where trace or (agree is none and hold is none), "--agree and --hold need --trace"
 
 Options is cli.Cli {
   reports as "REPORTS",
@@ -35,6 +36,7 @@ Options is cli.Cli {
 }
 
 const default_agree = 80
+const default_hold = 2h
 
 const bad_input = 1
 const read_failed = 2
@@ -96,7 +98,9 @@ fn run(options: Options) {
   Options { radius, window, min_lines, share, .. } = options
   thresholds = Thresholds { radius, window, min_lines, share }
   findings = if options.trace {
-    tracing.find(network, reports, thresholds, Tracing { agree: options.agree else default_agree })
+    agree = options.agree else default_agree
+    hold = options.hold else default_hold
+    tracing.find(network, reports, thresholds, Tracing { agree, hold })
   } else {
     outages.find(network, reports, thresholds)
   }

@@ -12,7 +12,7 @@ import ./tracing { Tracing }
 pub data Home { point: Point, route: List<Size> }
 pub data Call { name: Text, minute: Int, home: Size }
 
-pub data Trace { agree: Int }
+pub data Trace { agree: Int, hold: Int }
 
 pub data Town {
   homes: List<Home>,
@@ -73,7 +73,7 @@ pub fn Town.random_traced(edit rng: Rng) -> Town {
   shifts = 1 + rng.below(3)
   for edit call in town.calls { call.minute += rng.below(shifts) * 60 }
   town.calls.sort_by(call => (call.minute, call.name))
-  town.trace = Trace { agree: [51, 60, 75, 80, 100][rng.below(5)] }
+  town.trace = Trace { agree: [51, 60, 75, 80, 100][rng.below(5)], hold: rng.below(4) * 20 }
   town
 }
 
@@ -164,10 +164,35 @@ fn Town.clusters_on(self, piece: Size, calls: [Call]) -> List<List<Call>> {
   town.clusters()
 }
 
+fn Town.with_follow_ups(self, clusters: [List<Call>], hold: Int) -> List<List<Call>> {
+  var waiting = clusters.sorted_by(calls => (-count_homes(calls), calls[0].minute, calls[0].name))
+  var isolated = @calls_outside(clusters), finished = List<List<Call>>()
+  while not waiting.is_empty() {
+    own = waiting.remove(0)
+    var members = copy own
+    if @common_piece(own) is some(piece)
+        and count_homes(own) * 100 >= @count_served(piece) * @percent {
+      (start, end) = (own[0].minute, own[own.size - 1].minute + hold)
+      members += isolated.filter(call => start <= call.minute <= end and @serves(piece, call))
+      members += waiting
+        .filter(
+          calls => start <= calls[0].minute <= end and calls.all(call => @serves(piece, call))
+        )
+        .flatten()
+    }
+
+    isolated.retain(call => not members.has(call))
+    waiting.retain(calls => not members.has(calls[0]))
+    finished.push(@calls.filter(call => members.has(call)))
+  }
+
+  finished
+}
+
 fn Town.traced_clusters(self, trace: Trace) -> List<List<Call>> {
   large = @clusters().flat_map(cluster => @without_strays(cluster, trace.agree))
   small = routes.flat_map(route => @clusters_on(route[0], @calls_outside(large)))
-  large + small
+  @with_follow_ups(large + small, trace.hold)
 }
 
 fn Town.describe(self, calls: [Call]) -> Incident {
@@ -212,7 +237,7 @@ fn Town.findings(self, edit rng: Rng) -> Findings {
 
   network = Network { equipment, lines }
   trace = @trace else return outages.find(network, reports, thresholds)
-  tracing.find(network, reports, thresholds, Tracing { agree: trace.agree })
+  tracing.find(network, reports, thresholds, Tracing { agree: trace.agree, hold: 1m * trace.hold })
 }
 
 fn Verdict.of(findings: Findings) -> Verdict {
