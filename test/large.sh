@@ -48,3 +48,28 @@ Outage 2
 
 Isolated
 END
+
+"$PROGRAM" --equipment equipment.csv --lines lines.csv reports.csv --trace > out
+grep -v '^    R' out > summary
+
+# The two strays leave, so the exchange is named. Its last report is at 13:24, and it takes in the
+# eight calls from its own lines in the next two hours.
+diff - summary <<'END'
+140,100 reports: 40,122 in 2 outages, 99,978 isolated
+
+Outage 1
+  Start      2027-01-05T12:00:00Z
+  Area       within 128 m of 52.01341, 1.0216
+  Equipment  CAB-7-7
+  Serves     100 subscribers
+  100 reports about 100 lines
+
+Outage 2
+  Start      2027-01-09T11:35:12Z
+  Area       within 2,803 m of 52.08991, 1.20286
+  Equipment  EX-2-3
+  Serves     40,000 subscribers
+  40,022 reports about 40,000 lines
+
+Isolated
+END

@@ -1,0 +1,46 @@
+#!/bin/sh
+# Tracing has to stay quick when there are very many outages, strays and follow-ups at once.
+# Each run takes a few seconds, and is killed after a minute of processor time.
+set -eu
+ulimit -t 60
+
+# A million lines, in 20,000 hamlets of 50 that are a kilometer apart. In each, a cabinet serves 49
+# lines and a mast serves the last. All the cabinets fail at 9:00. Five of each one's lines call at
+# once, with a stray from the mast, and a sixth calls at 10:30.
+awk 'function report(time, line) {
+  printf "R%d,2027-01-08T%s:00Z,L%d\n", ++reports, time, line > "reports.csv"
+}
+
+BEGIN {
+  print "equipment,parent\nEXCHANGE,\nMAST," > "equipment.csv"
+  print "line,latitude,longitude,equipment" > "lines.csv"
+  print "report,time,line" > "reports.csv"
+  for (hamlet = 0; hamlet < 20000; hamlet++) {
+    print "CAB-" hamlet ",EXCHANGE" > "equipment.csv"
+    for (home = 0; home < 50; home++) {
+      line = hamlet * 50 + home
+      printf "L%d,%.5f,%.5f,%s\n", line, 52 + int(hamlet / 200) * 0.009,
+        1 + (hamlet % 200) * 0.015 + home * 0.00005, home < 49 ? "CAB-" hamlet : "MAST" > "lines.csv"
+      if (home < 5 || home == 49) report("09:00", line)
+      if (home == 5) report("10:30", line)
+    }
+  }
+}'
+
+expect_summary() {
+  expected=$1
+  shift
+  "$PROGRAM" --equipment equipment.csv --lines lines.csv reports.csv --trace "$@" > out
+  [ "$(head -n 1 out)" = "$expected" ] || { head -n 1 out; exit 1; }
+}
+
+expect_summary '140,000 reports: 120,000 in 20,000 outages, 20,000 isolated'
+[ "$(grep -c '^  Serves     49 subscribers$' out)" = 20000 ]
+
+# With no crowd anywhere, every report is grouped again among its own piece's lines.
+expect_summary '140,000 reports: 0 in 0 outages, 140,000 isolated' --min-lines 7
+
+# With every line on the exchange, the first outage takes in all the others.
+sed -E '2,$s/[^,]*$/EXCHANGE/' lines.csv > flat.csv
+mv flat.csv lines.csv
+expect_summary '140,000 reports: 140,000 in 1 outage, 0 isolated' --share 0
