@@ -1,6 +1,8 @@
 // The network's equipment. Each piece is fed by at most one other, its parent.
 import sorted { SortedMap }
 
+part proofs/equipment
+
 // Pieces are referred to by their index. A piece that has no parent is the top of its own tree.
 pub data Piece { name: Text, parent: Size? }
 
@@ -32,9 +34,15 @@ pub spec fn Equipment.serves(self, upper: Int, lower: Int) -> Bool {
 // The same as `serves`, for code that runs.
 pub fn Equipment.feeds(self, upper: Size, lower: Size) -> Bool {
   require lower < @pieces.size
+  claim result == @serves(upper, lower)
 
   var at = lower
-  while at > upper { at = @pieces[at].parent else return false }
+  while at > upper {
+    invariant at < @pieces.size and @serves(upper, at) == @serves(upper, lower)
+
+    at = @pieces[at].parent else return false
+  }
+
   at == upper
 }
 
@@ -85,15 +93,37 @@ pub fn Equipment.nearest_common(self, ends: [Size]) -> Size? {
   common
 }
 
+pub spec fn Equipment.served_count(self, piece: Int, ends: [Size]) -> Int {
+  ends.count(end => @serves(piece, end))
+}
+
 // How many of `ends` each piece serves.
 pub fn Equipment.count_served(self, ends: [Size]) -> List<Size> {
   require every end in ends { end < @pieces.size }
+  claim result.size == @pieces.size
+  claim every piece, count in result { count == @served_count(piece, ends) }
 
   var counts: List<Size> = List.filled(@pieces.size, 0)
-  for end in ends { counts[end] += 1 }
+  for done, end in ends {
+    invariant counts.size == @pieces.size
+    invariant every piece, count in counts { count == ends[..done].count(other => other == piece) }
+
+    counts[end] += 1
+  }
+
+  prove every piece in 0..@pieces.size {
+    counts[piece] == @arrivals(ends, @pieces.size, piece)
+  } by {
+    all_start_in_place(self, ends, piece)
+  }
 
   // A piece's count is complete by the time it's added to its parent's.
   for at in reverse 0..@pieces.size {
+    invariant counts.size == @pieces.size
+    invariant every piece in 0..at { counts[piece] == @arrivals(ends, at, piece) }
+    invariant every piece in at..@pieces.size { counts[piece] == @served_count(piece, ends) }
+
+    proof pass_up(self, ends, at)
     if @pieces[at].parent is some(parent) { counts[parent] += counts[at] }
   }
 
@@ -104,14 +134,56 @@ pub fn Equipment.count_served(self, ends: [Size]) -> List<Size> {
 // pieces are all on one route, so this is the one farthest downstream.
 pub fn Equipment.lowest_serving(self, ends: [Size], needed: Int) -> Size? {
   require needed > 0, every end in ends { end < @pieces.size }
+  claim if result is some(found) {
+    found < @pieces.size and @served_count(found, ends) >= needed
+  }
+
+  claim every piece in 0..@pieces.size {
+    if @served_count(piece, ends) >= needed { result is some(found) and piece <= found }
+  }
 
   // This counts as `count_served` does, but visits only the pieces between the ends and the answer.
   var counts = SortedMap<Size, Int>.new()
-  for end in ends { counts.get_or_insert(end, 0) += 1 }
-  while counts.pop_last() is some(last) {
-    if last.value >= needed { return last.key }
-    if @pieces[last.key].parent is some(parent) { counts.get_or_insert(parent, 0) += last.value }
+  for done, end in ends {
+    invariant counts.is_valid()
+    invariant every piece: Size {
+      if counts.has(piece) { piece < @pieces.size }
+    }
+
+    invariant every piece: Size {
+      (counts.get(piece) else 0) == ends[..done].count(other => other == piece)
+    }
+
+    _ = counts.put(end, (counts.get(end) else 0) + 1)
   }
+
+  prove every piece: Size {
+    (counts.get(piece) else 0) == @arrivals(ends, @pieces.size, piece)
+  } by {
+    all_start_in_place(self, ends, piece)
+  }
+
+  spec var limit: Int = @pieces.size
+  while counts.pop_last() is some(last) {
+    invariant counts.is_valid() and 0 <= limit <= @pieces.size
+    invariant every piece: Size {
+      if counts.has(piece) { piece < limit }
+    }
+
+    invariant every piece: Size { (counts.get(piece) else 0) == @arrivals(ends, limit, piece) }
+    invariant every piece in limit..@pieces.size { @served_count(piece, ends) < needed }
+
+    proof skip_empty(self, ends, last.key + 1, limit)
+    proof pass_up(self, ends, last.key)
+    if last.value >= needed { return last.key }
+    if @pieces[last.key].parent is some(parent) {
+      _ = counts.put(parent, (counts.get(parent) else 0) + last.value)
+    }
+
+    spec limit = last.key
+  }
+
+  proof skip_empty(self, ends, 0, limit)
 
   none
 }
