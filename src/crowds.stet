@@ -81,6 +81,9 @@ pub fn Neighborhoods.new(
 
 // The neighborhoods of other reports among the same subscribers, who aren't filed all over again.
 pub fn Neighborhoods.with_reports(self, reports: [Report]) -> Neighborhoods {
+  claim result.reports == reports.sorted()
+  claim result.region() == Region { ..@region(), reports: reports.sorted() }
+
   in_order = reports.sorted()
   Neighborhoods {
     subscribers: @subscribers,

@@ -130,16 +130,16 @@ pub fn Equipment.count_served(self, ends: [Size]) -> List<Size> {
   counts
 }
 
-// The last piece that serves at least `needed` of `ends`. If that's more than half of them, such
-// pieces are all on one route, so this is the one farthest downstream.
+// The piece farthest downstream that serves at least `needed` of `ends`. That's more than half of
+// them, so all such pieces are on one route.
 pub fn Equipment.lowest_serving(self, ends: [Size], needed: Int) -> Size? {
-  require needed > 0, every end in ends { end < @pieces.size }
+  require needed * 2 > ends.size, every end in ends { end < @pieces.size }
   claim if result is some(found) {
     found < @pieces.size and @served_count(found, ends) >= needed
   }
 
   claim every piece in 0..@pieces.size {
-    if @served_count(piece, ends) >= needed { result is some(found) and piece <= found }
+    if @served_count(piece, ends) >= needed { result is some(found) and @serves(piece, found) }
   }
 
   // This counts as `count_served` does, but visits only the pieces between the ends and the answer.
@@ -175,7 +175,11 @@ pub fn Equipment.lowest_serving(self, ends: [Size], needed: Int) -> Size? {
 
     proof skip_empty(self, ends, last.key + 1, limit)
     proof pass_up(self, ends, last.key)
-    if last.value >= needed { return last.key }
+    if last.value >= needed {
+      proof majorities_are_on_one_route(self, ends, last.key)
+      return last.key
+    }
+
     if @pieces[last.key].parent is some(parent) {
       _ = counts.put(parent, (counts.get(parent) else 0) + last.value)
     }

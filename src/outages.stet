@@ -60,7 +60,7 @@ pub spec fn Outage.counts_each_line_once(self, network: Network) -> Bool {
   @line_count == range_list(0, network.lines.size).count(line => is_reported(@reports, line))
 }
 
-spec fn is_reported(reports: [Report], line: Int) -> Bool {
+pub spec fn is_reported(reports: [Report], line: Int) -> Bool {
   any report in reports { report.line == line }
 }
 
@@ -76,6 +76,13 @@ pub spec fn Outage.is_shared(self) -> Bool {
   any a in @reports {
     any b in @reports { a.line != b.line }
   }
+}
+
+// What each step of tracing has to keep true of every outage.
+pub spec fn Outage.is_sound(self, network: Network) -> Bool {
+  opaque
+
+  @is_accurate(network) and @is_shared() and is_in_order(@reports)
 }
 
 // `members` is the whole of one cluster, and nothing else.
@@ -194,14 +201,21 @@ pub spec fn Findings.are_in_order(self) -> Bool {
 
 // Puts the outages in the order of their first reports, and the isolated reports in order of time.
 pub fn Findings.sort(edit self) {
+  proved require every outage in @outages {
+    not outage.reports.is_empty() and is_in_order(outage.reports)
+  }
+
+  claim is_permutation(@outages, old @outages) and is_permutation(@isolated, old @isolated)
+  claim @are_in_order() and @subscribers == old @subscribers
+
   @outages.sort_by(outage => outage.reports[0])
   @isolated.sort()
 }
 
 // Makes an outage of the reports that have each label, and isolates the rest.
 pub fn Findings.of_labels(network: Network, reports: [Report], labels: [Label?]) -> Findings {
+  proved require is_in_order(reports)
   claim every report: Report { result.times_listed(report) == reports.count_of(report) }
-
   claim every outage in result.outages { outage.is_accurate(network) and outage.is_shared() }
   claim every outage in result.outages {
     any label: Label { outage.reports == labeled(reports, labels, label) }
@@ -214,7 +228,7 @@ pub fn Findings.of_labels(network: Network, reports: [Report], labels: [Label?])
     }
   }
 
-  claim if is_in_order(reports) { result.are_in_order() }
+  claim result.are_in_order()
 
   groups = group_by_label(reports, labels).entry_list()
   var findings = Findings { outages: [], isolated: [] }

@@ -3,7 +3,7 @@
 import ./crowds { Neighborhoods, Thresholds }
 import ./dbscan
 import ./network { Network, Report }
-import ./outages { Findings }
+import ./outages { Findings, is_in_order }
 
 // Groups the reports as though `lines` were the only subscribers. Both lists are in order.
 fn group_among(
@@ -12,6 +12,10 @@ fn group_among(
   reports: [Report],
   thresholds: Thresholds,
 ) -> Findings {
+  proved require is_in_order(reports)
+  claim every report: Report { result.times_listed(report) == reports.count_of(report) }
+  claim every outage in result.outages { outage.is_sound(network) }
+
   // Numbering the lines again keeps the reports' order, so the labels fit the originals too.
   renumbered = reports.map(report => Report {
     ..report,
@@ -22,16 +26,74 @@ fn group_among(
   Findings.of_labels(network, reports, dbscan.cluster(nearby))
 }
 
+// The reports about the lines that are directly on each piece.
+fn group_by_piece(network: Network, reports: [Report]) -> Map<Size, List<Report>> {
+  require every report in reports { report.line < network.lines.size }
+  claim if is_in_order(reports) {
+    every _, group in result { is_in_order(group) }
+  }
+
+  claim every report: Report {
+    result.entry_list().sum(group => group.value.count_of(report)) == reports.count_of(report)
+  }
+
+  groups = reports.group_by(report => network.lines[report.line].piece)
+  prove every report: Report {
+    groups.entry_list().sum(group => group.value.count_of(report)) == reports.count_of(report)
+  } by {
+    sum_by_groups(
+      reports,
+      other => network.lines[other.line].piece,
+      groups,
+      other => Int(other == report),
+    )
+    prove every list: List<Report> {
+      list.count_of(report) == list.sum(other => Int(other == report))
+    } by {
+      count_is_a_sum(list, report)
+    }
+
+    count_is_a_sum(reports, report)
+    sum_same(
+      groups.entry_list(),
+      group => group.value.count_of(report),
+      group => group.value.sum(other => Int(other == report)),
+    )
+  }
+
+  groups
+}
+
+proof fn count_is_a_sum(reports: [Report], report: Report) {
+  claim reports.count_of(report) == reports.sum(other => Int(other == report))
+
+  if reports.size > 0 { count_is_a_sum(reports[..reports.size - 1], report) }
+}
+
 // Groups the isolated reports again, a piece at a time.
 pub fn find(network: Network, take earlier: Findings, thresholds: Thresholds) -> Findings {
+  proved require every outage in earlier.outages { outage.is_sound(network) }
+  claim every report: Report {
+    result.times_listed(report) == (old earlier).times_listed(report)
+  }
+
+  claim every outage in result.outages { outage.is_sound(network) }
+
   lines_on = List
     .filled_by(network.lines.size, line => Size(line))
     .group_by(line => network.lines[line].piece)
-  reports_on = earlier.isolated.sorted().group_by(report => network.lines[report.line].piece)
+  groups = group_by_piece(network, earlier.isolated.sorted()).entry_list()
 
   var findings = Findings { outages: earlier.outages, isolated: [] }
-  for piece, reports in reports_on {
-    found = group_among(network, lines_on[piece], reports, thresholds)
+  for at, group in groups {
+    invariant every outage in findings.outages { outage.is_sound(network) }
+    invariant every report: Report {
+      findings.times_listed(report)
+        == (old earlier).outages.sum(outage => outage.reports.count_of(report))
+          + groups[..at].sum(done => done.value.count_of(report))
+    }
+
+    found = group_among(network, lines_on[group.key], group.value, thresholds)
     findings.outages.extend(found.outages)
     findings.isolated.extend(found.isolated)
   }

@@ -1,21 +1,69 @@
 // The first step of tracing: an outage loses the reports that don't share most of its equipment.
 import ./crowds { Neighborhoods }
 import ./network { Network, Report }
-import ./outages { Findings, Outage }
+import ./outages { Findings, Outage, is_in_order, is_reported }
 
 // A percentage of an outage's lines. It's over half, so that two branches can't both reach it.
 pub type Agreement = Int where 51 <= it <= 100
 
+pub spec fn serves_line(network: Network, piece: Int, line: Int) -> Bool {
+  network.lines.get(line) is some(found) and network.equipment.serves(piece, found.piece)
+}
+
+// Whether a piece serves at least `agree` percent of the outage's lines, each counted once.
+spec fn is_agreed(network: Network, outage: Outage, agree: Agreement, piece: Int) -> Bool {
+  served = range_list(0, network.lines.size)
+    .count(line => is_reported(outage.reports, line) and serves_line(network, piece, line))
+  served * 100 >= outage.line_count * agree
+}
+
 // The piece farthest downstream that serves enough of the outage's lines.
 fn agreed_piece(network: Network, outage: Outage, agree: Agreement) -> Size? {
+  proved require outage.is_sound(network)
+  claim if result is some(found) { is_agreed(network, outage, agree, found) }
+  claim every piece in 0..network.equipment.pieces.size {
+    if is_agreed(network, outage, agree, piece) {
+      result is some(found) and network.equipment.serves(piece, found)
+    }
+  }
+
   lines = Set.of(outage.reports.map(report => report.line)).keys()
   ends = lines.map(line => network.lines[line].piece)
+  prove every report in outage.reports { lines.has(report.line) }
+  proof crowds.size_is_count(lines, network.lines.size, line => is_reported(outage.reports, line))
+  prove every piece in 0..network.equipment.pieces.size {
+    is_agreed(network, outage, agree, piece)
+      == (network.equipment.served_count(piece, ends) * 100 >= ends.size * agree)
+  } by {
+    spec served = lines.filter(line => serves_line(network, piece, line))
+    crowds.size_is_count(
+      served,
+      network.lines.size,
+      line => is_reported(outage.reports, line) and serves_line(network, piece, line),
+    )
+    prove served.size == network.equipment.served_count(piece, ends)
+  }
+
   network.equipment.lowest_serving(ends, (ends.size * agree).ceil_div(100))
 }
 
 // The reports that stay in the outage, and the strays.
 fn split(network: Network, outage: Outage, agree: Agreement) -> (List<Report>, List<Report>) {
+  proved require outage.is_sound(network)
+  claim every report: Report {
+    result.0.count_of(report) + result.1.count_of(report) == outage.reports.count_of(report)
+  }
+
+  claim is_in_order(result.0)
+  claim any a in result.0 {
+    any b in result.0 { a.line != b.line }
+  }
+
   piece = agreed_piece(network, outage, agree) else return (outage.reports, [])
+  spec served = range_list(0, network.lines.size)
+    .filter(line => is_reported(outage.reports, line) and serves_line(network, piece, line))
+  proof shared_outage_has_two_lines(network, outage)
+  prove served.size >= 2 and served[0] != served[1]
   (
     outage.reports.filter(report => network.is_served(report, piece)),
     outage.reports.filter(report => not network.is_served(report, piece)),
@@ -24,9 +72,22 @@ fn split(network: Network, outage: Outage, agree: Agreement) -> (List<Report>, L
 
 // Groups the reports, and then each outage's strays among themselves, until no outage has any.
 pub fn separate(network: Network, nearby: Neighborhoods, agree: Agreement) -> Findings {
+  claim every report: Report {
+    result.times_listed(report) == nearby.reports.count_of(report)
+  }
+
+  claim every outage in result.outages { outage.is_sound(network) }
+
   Findings { outages: grouped, isolated, .. } = Findings.of(network, nearby)
   var pending = grouped, findings = Findings { outages: [], isolated }
   while pending.pop() is some(outage) {
+    invariant every other in pending { other.is_sound(network) }
+    invariant every other in findings.outages { other.is_sound(network) }
+    invariant every report: Report {
+      findings.times_listed(report) + pending.sum(other => other.reports.count_of(report))
+        == nearby.reports.count_of(report)
+    }
+
     (staying, strays) = split(network, outage, agree)
     findings.outages.push(Outage.of(network, staying))
 
@@ -36,4 +97,14 @@ pub fn separate(network: Network, nearby: Neighborhoods, agree: Agreement) -> Fi
   }
 
   findings
+}
+
+proof fn shared_outage_has_two_lines(network: Network, outage: Outage) {
+  require outage.is_sound(network)
+  claim outage.line_count >= 2
+
+  spec counted = range_list(0, network.lines.size).filter(line => is_reported(outage.reports, line))
+  prove every report in outage.reports { counted.has(report.line) } by {
+    prove range_list(0, network.lines.size)[report.line] == report.line
+  }
 }

@@ -93,3 +93,30 @@ proof fn skip_empty(equipment: Equipment, ends: [Size], low: Int, limit: Int) {
     skip_empty(equipment, ends, low, limit - 1)
   }
 }
+
+proof fn routes_dont_fork(equipment: Equipment, upper: Int, lower: Int, end: Int) {
+  decreases end
+  claim if upper <= lower and equipment.serves(upper, end) and equipment.serves(lower, end) {
+    equipment.serves(upper, lower)
+  }
+
+  if equipment.pieces.get(end) is some(piece) and piece.parent is some(parent) {
+    routes_dont_fork(equipment, upper, lower, parent)
+  }
+}
+
+proof fn majorities_are_on_one_route(equipment: Equipment, ends: [Size], lower: Int) {
+  require equipment.served_count(lower, ends) * 2 > ends.size
+  claim every upper in 0..=lower {
+    if equipment.served_count(upper, ends) * 2 > ends.size { equipment.serves(upper, lower) }
+  } by {
+    counts_overlap(ends, end => equipment.serves(upper, end), end => equipment.serves(lower, end))
+    prove every end in ends {
+      if equipment.serves(upper, end) and equipment.serves(lower, end) {
+        equipment.serves(upper, lower)
+      }
+    } by {
+      routes_dont_fork(equipment, upper, lower, end)
+    }
+  }
+}
