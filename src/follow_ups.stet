@@ -2,7 +2,9 @@
 import ./crowds { Percent, Window }
 import ./equipment { Equipment }
 import ./network { Network, Report }
-import ./outages { Findings, Outage }
+import ./outages { Findings, Outage, serves_all }
+
+part proofs/follow_ups
 
 // An outage or an isolated report. Cases are referred to by their turn, and the isolated come last.
 data Case {
@@ -13,6 +15,8 @@ data Case {
 }
 
 fn Case.of_report(network: Network, report: Report) -> Case {
+  claim result.fits(network) and result.reports == [report]
+
   Case {
     reports: [report],
     start: report.time,
@@ -31,6 +35,28 @@ fn Case.of_outage(outage: Outage, subscribers: [Size], share: Percent, hold: Win
 
 fn Case.lasts_until(self, time: Moment) -> Bool { @span_end is some(end) and time <= end }
 
+// Whether the other case starts within this one's span, and has only lines that its piece serves.
+spec fn Case.covers(self, equipment: Equipment, other: Case) -> Bool {
+  @span_end is some(end)
+    and @start <= other.start <= end
+    and @piece is some(upper)
+    and other.piece is some(lower)
+    and equipment.serves(upper, lower)
+}
+
+// What taking turns gives this case: it goes to the first outage that covers it and wasn't taken in
+// itself, unless its own turn comes before that.
+spec fn is_settled(equipment: Equipment, cases: [Case], takers: [Size], turn: Int) -> Bool {
+  taker = takers.get(turn) else return false
+  takers.size == cases.size
+    and taker <= turn
+    and takers[taker] == taker
+    and (taker == turn or cases[taker].covers(equipment, cases[turn]))
+    and every other in 0..taker {
+      takers[other] != other or not cases[other].covers(equipment, cases[turn])
+    }
+}
+
 // The first in turn of the outages whose spans are open on a case's piece or upstream of it.
 fn first_open(
   equipment: Equipment,
@@ -38,10 +64,37 @@ fn first_open(
   edit open: List<List<Size>>,
   turn: Size,
 ) -> Size {
+  proved require turn < cases.size and are_open(equipment, cases, open, cases[turn].start)
+  claim drops_only_ended(cases, old open, open, cases[turn].start)
+  claim result == turn
+    or (result < turn
+      and is_listed(cases, old open, result)
+      and cases[result].covers(equipment, cases[turn]))
+  claim every other in 0..result {
+    if is_listed(cases, old open, other) { not cases[other].covers(equipment, cases[turn]) }
+  }
+
   var first = turn, next = cases[turn].piece
   while next is some(piece) {
+    invariant drops_only_ended(cases, old open, open, cases[turn].start)
+    invariant if next is some(at) {
+      cases[turn].piece is some(own) and every upper: Int {
+        if equipment.serves(upper, at) { equipment.serves(upper, own) }
+      }
+    }
+
+    invariant first == turn
+      or (first < turn
+        and is_listed(cases, old open, first)
+        and cases[first].covers(equipment, cases[turn]))
+    invariant every other in 0..first {
+      if is_listed(cases, old open, other) and cases[other].covers(equipment, cases[turn]) {
+        next is some(at) and cases[other].piece is some(upper) and equipment.serves(upper, at)
+      }
+    }
+
     open[piece].retain(other => cases[other].lasts_until(cases[turn].start))
-    for other in open[piece] { first = min(first, other) }
+    first = min(first, open[piece].min() else turn)
     next = equipment.pieces[piece].parent
   }
 
@@ -54,14 +107,97 @@ fn first_open(
 // a storm. But only an outage that starts no later can take a case in. So this goes in order of
 // time, and gives each case to the outage that would have reached it first.
 fn find_takers(equipment: Equipment, cases: [Case]) -> List<Size> {
+  claim result.size == cases.size
+  claim every turn in 0..cases.size { is_settled(equipment, cases, result, turn) }
+
   var takers = List.filled_by(cases.size, turn => Size(turn))
   var open = List.filled(equipment.pieces.size, List<Size>())
-  for turn in takers.sorted_by(turn => (cases[turn].start, turn)) {
+  by_time = takers.sorted_by(turn => (cases[turn].start, turn))
+  prove every turn in 0..cases.size { by_time.has(turn) } by { prove takers[turn] == turn }
+  prove is_by_time(cases, by_time)
+  for done, turn in by_time {
+    invariant takers.size == cases.size and open.size == equipment.pieces.size
+    invariant every piece, turns in open {
+      every other in turns {
+        other < cases.size
+          and cases[other].piece == piece
+          and takers[other] == other
+          and is_done(cases, by_time, done, other)
+      }
+    }
+
+    invariant every other in 0..cases.size {
+      if is_done(cases, by_time, done, other) { is_settled(equipment, cases, takers, other) }
+    }
+
+    invariant every other in 0..cases.size {
+      if done < by_time.size
+          and is_done(cases, by_time, done, other)
+          and takers[other] == other
+          and cases[other].piece is not none
+          and cases[other].lasts_until(cases[by_time[done]].start) {
+        is_listed(cases, open, other)
+      }
+    }
+
+    proof one_more_is_done(cases, by_time, done)
     takers[turn] = first_open(equipment, cases, edit open, turn)
     if takers[turn] == turn and cases[turn].piece is some(piece) { open[piece].push(turn) }
   }
 
   takers
+}
+
+// The reports that each case ends up with.
+fn gather(cases: [Case], takers: [Size]) -> List<List<Report>> {
+  require takers.size == cases.size
+  claim are_gathered(cases, takers, result, cases.size)
+  claim every report: Report {
+    result.sum(group => group.count_of(report)) == cases.sum(case => case.reports.count_of(report))
+  }
+
+  var groups = List.filled(cases.size, List<Report>())
+  for turn, case in cases {
+    invariant are_gathered(cases, takers, groups, turn)
+    invariant every report: Report {
+      groups.sum(group => group.count_of(report))
+        == cases[..turn].sum(done => done.reports.count_of(report))
+    }
+
+    groups[takers[turn]].extend(case.reports)
+  }
+
+  groups
+}
+
+// Its start and its equipment are right, and it has more than one line.
+pub spec fn is_identified(network: Network, outage: Outage) -> Bool {
+  opaque
+
+  outage.starts_at_first_report() and outage.names_nearest_piece(network) and outage.is_shared()
+}
+
+// The outage still has all of its reports, and the same start and equipment.
+pub spec fn is_extended(before: Outage, after: Outage) -> Bool {
+  after.start == before.start
+    and after.piece == before.piece
+    and every report in before.reports { after.reports.has(report) }
+}
+
+// `reports` has the outage's own and those that it took in.
+fn extended(network: Network, outage: Outage, reports: [Report]) -> Outage {
+  proved require is_identified(network, outage),
+    every report in outage.reports { reports.has(report) }
+  proved require every report in reports {
+    outage.reports.has(report) or is_follow_up(network, outage.start, outage.piece, report)
+  }
+
+  claim is_permutation(result.reports, reports)
+  claim result.is_sound(network) and is_extended(outage, result)
+
+  grown = Outage.of(network, reports.sorted())
+  proof piece_is_kept(network, outage, grown)
+  grown
 }
 
 // `subscribers` has how many lines each piece serves.
@@ -72,20 +208,51 @@ pub fn take_in(
   share: Percent,
   hold: Window,
 ) -> Findings {
-  in_turn = earlier.outages.sorted_by(outage => (-outage.line_count, outage.reports[0]))
-  cases = in_turn.map(outage => Case.of_outage(outage, subscribers, share, hold))
-    + earlier.isolated.map(report => Case.of_report(network, report))
-  takers = find_takers(network.equipment, cases)
+  proved require every outage in earlier.outages { is_identified(network, outage) }
+  claim every report: Report {
+    result.times_listed(report) == (old earlier).times_listed(report)
+  }
 
-  var groups = List.filled(cases.size, List<Report>())
-  for turn, case in cases { groups[takers[turn]].extend(case.reports) }
+  claim every outage in result.outages { outage.is_sound(network) }
+
+  // Taking in follow-ups never changes an outage's start or its equipment.
+  claim every outage in result.outages {
+    any before in (old earlier).outages { is_extended(before, outage) }
+  }
+
+  in_turn = earlier.outages.sorted_by(outage => (-outage.line_count, outage.reports[0]))
+  shared = in_turn.map(outage => Case.of_outage(outage, subscribers, share, hold))
+  lone = earlier.isolated.map(report => Case.of_report(network, report))
+  prove every case in lone { case.fits(network) }
+  proof cases_list_every_report(old earlier, in_turn, shared, lone)
+  cases = shared + lone
+  prove every outage in in_turn { is_identified(network, outage) }
+  prove every turn, outage in in_turn { cases[turn].is_of(outage) }
+  prove every turn in 0..in_turn.size { cases[turn].fits(network) } by {
+    outage_fits(network, in_turn[turn], cases[turn])
+  }
+
+  takers = find_takers(network.equipment, cases)
+  groups = gather(cases, takers)
+  prove every turn in 0..cases.size { cases[turn].fits(network) }
 
   var findings = Findings { outages: [], isolated: [] }
   for turn, reports in groups {
+    invariant every report: Report {
+      findings.times_listed(report) == groups[..turn].sum(group => group.count_of(report))
+    }
+
+    invariant every outage in findings.outages { outage.is_sound(network) }
+    invariant every outage in findings.outages {
+      any before in in_turn { is_extended(before, outage) }
+    }
+
+    proof taken_case_keeps_nothing(network.equipment, cases, takers, groups, turn)
     if turn >= in_turn.size {
       findings.isolated.extend(reports)
     } else if takers[turn] == turn {
-      findings.outages.push(Outage.of(network, reports.sorted()))
+      proof group_fits_its_taker(network, cases, takers, groups, turn)
+      findings.outages.push(extended(network, in_turn[turn], reports))
     }
   }
 

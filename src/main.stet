@@ -80,9 +80,31 @@ fn run(options: Options) {
       and thresholds.share == options.share
   }
 
+  claim before tracing.find(given, calls, thresholds, settings) {
+    last input.read_reports(_, known) returned made
+      and identical(known, given)
+      and made == calls
+      and thresholds.radius == options.radius
+      and thresholds.window == options.window
+      and thresholds.min_lines == options.min_lines
+      and thresholds.share == options.share
+      and settings.agree == (options.agree else 80)
+      and settings.hold == (options.hold else 2h)
+  }
+
   // It prints those findings, and nothing else.
-  claim if succeeds {
+  claim if succeeds and not options.trace {
     last outages.find(given, _, _) returned found
+      and io.printed()
+        == (if options.json {
+          output.as_json(given, found)
+        } else {
+          output.as_text(given, found)
+        }).bytes
+  }
+
+  claim if succeeds and options.trace {
+    last tracing.find(given, _, _, _) returned found
       and io.printed()
         == (if options.json {
           output.as_json(given, found)

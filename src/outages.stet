@@ -229,6 +229,7 @@ pub fn Findings.of_labels(network: Network, reports: [Report], labels: [Label?])
   }
 
   claim result.are_in_order()
+  claim result.subscribers is none
 
   groups = group_by_label(reports, labels).entry_list()
   var findings = Findings { outages: [], isolated: [] }
@@ -266,6 +267,7 @@ pub fn Findings.of(network: Network, nearby: Neighborhoods) -> Findings {
   claim every outage in result.outages { is_cluster(nearby.region(), outage.reports) }
   claim every report in result.isolated { is_alone(nearby.region(), report) }
   claim result.are_in_order()
+  claim result.subscribers is none
 
   labels = dbscan.cluster(nearby)
   prove every label: Label? {
@@ -298,6 +300,9 @@ pub fn find(network: Network, reports: [Report], thresholds: Thresholds) -> Find
 
   // Outages are listed by their start, and reports by time and then name.
   claim result.are_in_order()
+
+  // Only tracing adds subscribers to what's printed.
+  claim result.subscribers is none
 
   Findings.of(network, Neighborhoods.new(network.lines, reports, thresholds))
 }

@@ -2,7 +2,7 @@
 import ./crowds { Neighborhoods, Thresholds, Window }
 import ./follow_ups
 import ./network { Network, Report }
-import ./outages { Findings }
+import ./outages { Findings, Outage }
 import ./small_faults
 import ./strays { Agreement }
 
@@ -16,6 +16,22 @@ pub fn find(
 ) -> Findings {
   require every report in reports { report.line < network.lines.size }
 
+  // Every report is in exactly one outage or is isolated, and none is made up.
+  claim every report: Report { result.times_listed(report) == reports.count_of(report) }
+
+  // Each outage has the right equipment, start, count of lines and area, and more than one line.
+  claim every outage in result.outages { outage.is_accurate(network) and outage.is_shared() }
+
+  // Outages are listed by their start, and reports by time and then name.
+  claim result.are_in_order()
+
+  // A piece's subscribers are the lines on it and on everything downstream.
+  claim result.subscribers is some(counts)
+    and counts.size == network.equipment.pieces.size
+    and every piece, count in counts {
+      count == network.lines.count(line => network.equipment.serves(piece, line.piece))
+    }
+
   nearby = Neighborhoods.new(network.lines, reports, thresholds)
   subscribers = network.equipment.count_served(network.lines.map(line => line.piece))
 
@@ -23,6 +39,37 @@ pub fn find(
   findings = small_faults.find(network, findings, thresholds)
   findings = follow_ups.take_in(network, findings, subscribers, thresholds.share, tracing.hold)
   findings.subscribers = subscribers
+  spec unsorted = findings.outages
   findings.sort()
+  proof sorting_keeps_outages_sound(network, unsorted, findings.outages)
   findings
+}
+
+// The order in which the reports arrive never changes the answer.
+pub proof fn order_is_ignored(
+  network: Network,
+  a: [Report],
+  b: [Report],
+  thresholds: Thresholds,
+  tracing: Tracing,
+) {
+  require is_permutation(a, b), every report in a { report.line < network.lines.size }
+  claim if find(network, a, thresholds, tracing) returns first {
+    if find(network, b, thresholds, tracing) returns second { first == second }
+  }
+
+  prove a.sorted() == b.sorted()
+  prove identical(
+    Neighborhoods.new(network.lines, a, thresholds),
+    Neighborhoods.new(network.lines, b, thresholds),
+  )
+}
+
+proof fn sorting_keeps_outages_sound(network: Network, before: [Outage], after: [Outage]) {
+  require is_permutation(after, before), every outage in before { outage.is_sound(network) }
+  claim every outage in after { outage.is_sound(network) }
+
+  prove every at in 0..after.size {
+    any from in 0..before.size { identical(before[from], after[at]) }
+  }
 }

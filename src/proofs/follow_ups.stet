@@ -1,0 +1,216 @@
+// Why going in order of time gives the same answer as taking turns, and why follow-ups change no
+// outage's start or equipment.
+part of follow_ups
+
+spec fn is_listed(cases: [Case], open: [List<Size>], turn: Int) -> Bool {
+  cases.get(turn) is some(case)
+    and case.piece is some(piece)
+    and open.get(piece) is some(turns)
+    and any other in turns { other == turn }
+}
+
+// Each piece lists only cases that name it and have started.
+spec fn are_open(equipment: Equipment, cases: [Case], open: [List<Size>], now: Moment) -> Bool {
+  open.size == equipment.pieces.size and every piece, turns in open {
+    every turn in turns {
+      turn < cases.size and cases[turn].piece == piece and cases[turn].start <= now
+    }
+  }
+}
+
+spec fn drops_only_ended(
+  cases: [Case],
+  before: [List<Size>],
+  after: [List<Size>],
+  now: Moment,
+) -> Bool {
+  after.size == before.size and every piece in 0..before.size {
+    (every turn in after[piece] { before[piece].has(turn) }) and every turn in before[piece] {
+      if turn < cases.size and cases[turn].lasts_until(now) { after[piece].has(turn) }
+    }
+  }
+}
+
+spec fn comes_before(cases: [Case], a: Int, b: Int) -> Bool {
+  cases.get(a) is some(first)
+    and cases.get(b) is some(second)
+    and (first.start < second.start or (first.start == second.start and a < b))
+}
+
+spec fn is_by_time(cases: [Case], order: [Size]) -> Bool {
+  (every turn in order { turn < cases.size })
+    and (every turn in 0..cases.size {
+      any at in 0..order.size { order[at] == turn }
+    })
+    and every j in 0..order.size {
+      every i in 0..j { comes_before(cases, order[i], order[j]) }
+    }
+}
+
+spec fn is_done(cases: [Case], order: [Size], done: Int, turn: Int) -> Bool {
+  next = order.get(done) else return true
+  comes_before(cases, turn, next)
+}
+
+proof fn one_more_is_done(cases: [Case], order: [Size], done: Int) {
+  require is_by_time(cases, order), 0 <= done < order.size
+  claim every turn in 0..cases.size {
+    is_done(cases, order, done + 1, turn)
+      == (is_done(cases, order, done, turn) or turn == order[done])
+  }
+}
+
+// Each group has the reports of those of the first `done` cases that went to it, and no others.
+spec fn are_gathered(cases: [Case], takers: [Size], groups: [List<Report>], done: Int) -> Bool {
+  groups.size == cases.size
+    and takers.size == cases.size
+    and 0 <= done <= cases.size
+    and (every turn in 0..done {
+      takers[turn] < groups.size
+        and every report in cases[turn].reports { groups[takers[turn]].has(report) }
+    })
+    and every taker, group in groups {
+      every report in group {
+        any turn in 0..done { takers[turn] == taker and cases[turn].reports.has(report) }
+      }
+    }
+}
+
+spec fn is_follow_up(network: Network, start: Moment, piece: Size?, report: Report) -> Bool {
+  report.time >= start
+    and piece is some(named)
+    and network.lines.get(report.line) is some(line)
+    and network.equipment.serves(named, line.piece)
+}
+
+// None of the case's reports is before its start, and its piece serves them all.
+spec fn Case.fits(self, network: Network) -> Bool {
+  (every report in @reports { report.time >= @start })
+    and if @piece is some(named) { serves_all(network, named, @reports) }
+}
+
+proof fn serving_is_transitive(equipment: Equipment, upper: Int, middle: Int, lower: Int) {
+  decreases lower
+  claim if equipment.serves(upper, middle) and equipment.serves(middle, lower) {
+    equipment.serves(upper, lower)
+  }
+
+  if equipment.pieces.get(lower) is some(piece) and piece.parent is some(parent) {
+    serving_is_transitive(equipment, upper, middle, parent)
+  }
+}
+
+proof fn covered_reports_follow_up(network: Network, taker: Case, taken: Case) {
+  require taken.fits(network), taker.covers(network.equipment, taken)
+  claim every report in taken.reports {
+    is_follow_up(network, taker.start, taker.piece, report)
+  } by {
+    if taker.piece is some(upper) and taken.piece is some(middle) {
+      serving_is_transitive(network.equipment, upper, middle, network.lines[report.line].piece)
+    }
+  }
+}
+
+proof fn group_fits_its_taker(
+  network: Network,
+  cases: [Case],
+  takers: [Size],
+  groups: [List<Report>],
+  taker: Size,
+) {
+  require are_gathered(cases, takers, groups, cases.size), taker < cases.size
+  require every turn in 0..cases.size {
+    cases[turn].fits(network) and is_settled(network.equipment, cases, takers, turn)
+  }
+
+  claim every report in groups[taker] {
+    cases[taker].reports.has(report)
+      or is_follow_up(network, cases[taker].start, cases[taker].piece, report)
+  }
+
+  prove every turn in 0..cases.size {
+    if takers[turn] == taker and turn != taker {
+      every report in cases[turn].reports {
+        is_follow_up(network, cases[taker].start, cases[taker].piece, report)
+      }
+    }
+  } by {
+    covered_reports_follow_up(network, cases[taker], cases[turn])
+  }
+}
+
+spec fn Case.is_of(self, outage: Outage) -> Bool {
+  @reports == outage.reports and @start == outage.start and @piece == outage.piece
+}
+
+proof fn outage_fits(network: Network, outage: Outage, case: Case) {
+  require is_identified(network, outage), case.is_of(outage)
+  claim case.fits(network)
+}
+
+proof fn cases_list_every_report(
+  findings: Findings,
+  in_turn: [Outage],
+  shared: [Case],
+  lone: [Case],
+) {
+  require is_permutation(in_turn, findings.outages)
+  require shared.size == in_turn.size,
+    every at, case in shared { case.reports == in_turn[at].reports }
+  require lone.size == findings.isolated.size,
+    every at, case in lone { case.reports == [findings.isolated[at]] }
+  claim every report: Report {
+    (shared + lone).sum(case => case.reports.count_of(report)) == findings.times_listed(report)
+  } by {
+    prove shared.map(case => case.reports.count_of(report))
+      == in_turn.map(outage => outage.reports.count_of(report))
+    prove shared.sum(case => case.reports.count_of(report))
+      == in_turn.sum(outage => outage.reports.count_of(report))
+    lone_cases_add_up(lone, findings.isolated, report)
+  }
+}
+
+proof fn lone_cases_add_up(lone: [Case], isolated: [Report], report: Report) {
+  require lone.size == isolated.size, every at, case in lone { case.reports == [isolated[at]] }
+  claim lone.sum(case => case.reports.count_of(report)) == isolated.count_of(report)
+
+  if lone.size > 0 {
+    lone_cases_add_up(lone[..lone.size - 1], isolated[..lone.size - 1], report)
+  }
+}
+
+proof fn taken_case_keeps_nothing(
+  equipment: Equipment,
+  cases: [Case],
+  takers: [Size],
+  groups: [List<Report>],
+  taken: Size,
+) {
+  require are_gathered(cases, takers, groups, cases.size), taken < cases.size
+  require every turn in 0..cases.size { is_settled(equipment, cases, takers, turn) }
+  claim takers[taken] == taken or groups[taken].is_empty()
+
+  if groups[taken].first() is some(report) { prove groups[taken].has(report) }
+}
+
+proof fn piece_is_kept(network: Network, before: Outage, after: Outage) {
+  require is_identified(network, before), after.names_nearest_piece(network)
+  require every report in before.reports { after.reports.has(report) }
+  require every report in after.reports {
+    before.reports.has(report) or is_follow_up(network, before.start, before.piece, report)
+  }
+
+  claim after.piece == before.piece
+
+  prove before.names_nearest_piece(network) and before.reports.size > 0
+
+  if before.piece is some(named) {
+    prove serves_all(network, named, after.reports)
+    prove named < network.equipment.pieces.size
+  }
+
+  if after.piece is some(named) {
+    prove serves_all(network, named, before.reports)
+    prove named < network.equipment.pieces.size
+  }
+}
