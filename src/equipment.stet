@@ -37,11 +37,7 @@ pub fn Equipment.feeds(self, upper: Size, lower: Size) -> Bool {
   claim result == @serves(upper, lower)
 
   var at = lower
-  while at > upper {
-    invariant at < @pieces.size and @serves(upper, at) == @serves(upper, lower)
-
-    at = @pieces[at].parent else return false
-  }
+  while at > upper { at = @pieces[at].parent else return false }
 
   at == upper
 }
@@ -104,22 +100,10 @@ pub fn Equipment.count_served(self, ends: [Size]) -> List<Size> {
   claim every piece, count in result { count == @served_count(piece, ends) }
 
   var counts: List<Size> = List.filled(@pieces.size, 0)
-  for done, end in ends {
-    invariant counts.size == @pieces.size
-    invariant every piece, count in counts { count == ends[..done].count(other => other == piece) }
-
-    counts[end] += 1
-  }
-
-  prove every piece in 0..@pieces.size {
-    counts[piece] == @arrivals(ends, @pieces.size, piece)
-  } by {
-    all_start_in_place(self, ends, piece)
-  }
+  for end in ends { counts[end] += 1 }
 
   // A piece's count is complete by the time it's added to its parent's.
   for at in reverse 0..@pieces.size {
-    invariant counts.size == @pieces.size
     invariant every piece in 0..at { counts[piece] == @arrivals(ends, at, piece) }
     invariant every piece in at..@pieces.size { counts[piece] == @served_count(piece, ends) }
 
@@ -144,14 +128,10 @@ pub fn Equipment.lowest_serving(self, ends: [Size], needed: Int) -> Size? {
 
   // This counts as `count_served` does, but visits only the pieces between the ends and the answer.
   var counts = SortedMap<Size, Int>.new()
-  for done, end in ends {
+  for end in ends {
     invariant counts.is_valid()
     invariant every piece: Size {
       if counts.has(piece) { piece < @pieces.size }
-    }
-
-    invariant every piece: Size {
-      (counts.get(piece) else 0) == ends[..done].count(other => other == piece)
     }
 
     _ = counts.put(end, (counts.get(end) else 0) + 1)
@@ -159,8 +139,6 @@ pub fn Equipment.lowest_serving(self, ends: [Size], needed: Int) -> Size? {
 
   prove every piece: Size {
     (counts.get(piece) else 0) == @arrivals(ends, @pieces.size, piece)
-  } by {
-    all_start_in_place(self, ends, piece)
   }
 
   spec var limit: Int = @pieces.size

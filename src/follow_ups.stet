@@ -83,10 +83,6 @@ fn first_open(
       }
     }
 
-    invariant first == turn
-      or (first < turn
-        and is_listed(cases, old open, first)
-        and cases[first].covers(equipment, cases[turn]))
     invariant every other in 0..first {
       if is_listed(cases, old open, other) and cases[other].covers(equipment, cases[turn]) {
         next is some(at) and cases[other].piece is some(upper) and equipment.serves(upper, at)
@@ -113,10 +109,7 @@ fn find_takers(equipment: Equipment, cases: [Case]) -> List<Size> {
   var takers = List.filled_by(cases.size, turn => Size(turn))
   var open = List.filled(equipment.pieces.size, List<Size>())
   by_time = takers.sorted_by(turn => (cases[turn].start, turn))
-  prove every turn in 0..cases.size { by_time.has(turn) } by { prove takers[turn] == turn }
-  prove is_by_time(cases, by_time)
   for done, turn in by_time {
-    invariant takers.size == cases.size and open.size == equipment.pieces.size
     invariant every piece, turns in open {
       every other in turns {
         other < cases.size
@@ -157,15 +150,7 @@ fn gather(cases: [Case], takers: [Size]) -> List<List<Report>> {
   }
 
   var groups = List.filled(cases.size, List<Report>())
-  for turn, case in cases {
-    invariant are_gathered(cases, takers, groups, turn)
-    invariant every report: Report {
-      groups.sum(group => group.count_of(report))
-        == cases[..turn].sum(done => done.reports.count_of(report))
-    }
-
-    groups[takers[turn]].extend(case.reports)
-  }
+  for turn, case in cases { groups[takers[turn]].extend(case.reports) }
 
   groups
 }
@@ -223,18 +208,12 @@ pub fn take_in(
   in_turn = earlier.outages.sorted_by(outage => (-outage.line_count, outage.reports[0]))
   shared = in_turn.map(outage => Case.of_outage(outage, subscribers, share, hold))
   lone = earlier.isolated.map(report => Case.of_report(network, report))
-  prove every case in lone { case.fits(network) }
   proof cases_list_every_report(old earlier, in_turn, shared, lone)
   cases = shared + lone
   prove every outage in in_turn { is_identified(network, outage) }
-  prove every turn, outage in in_turn { cases[turn].is_of(outage) }
-  prove every turn in 0..in_turn.size { cases[turn].fits(network) } by {
-    outage_fits(network, in_turn[turn], cases[turn])
-  }
 
   takers = find_takers(network.equipment, cases)
   groups = gather(cases, takers)
-  prove every turn in 0..cases.size { cases[turn].fits(network) }
 
   var findings = Findings { outages: [], isolated: [] }
   for turn, reports in groups {
@@ -243,11 +222,7 @@ pub fn take_in(
     }
 
     invariant every outage in findings.outages { outage.is_sound(network) }
-    invariant every outage in findings.outages {
-      any before in in_turn { is_extended(before, outage) }
-    }
 
-    proof taken_case_keeps_nothing(network.equipment, cases, takers, groups, turn)
     if turn >= in_turn.size {
       findings.isolated.extend(reports)
     } else if takers[turn] == turn {

@@ -41,33 +41,12 @@ fn group_by_piece(network: Network, reports: [Report]) -> Map<Size, List<Report>
   prove every report: Report {
     groups.entry_list().sum(group => group.value.count_of(report)) == reports.count_of(report)
   } by {
-    sum_by_groups(
-      reports,
-      other => network.lines[other.line].piece,
-      groups,
-      other => Int(other == report),
-    )
     prove every list: List<Report> {
       list.count_of(report) == list.sum(other => Int(other == report))
-    } by {
-      count_is_a_sum(list, report)
     }
-
-    count_is_a_sum(reports, report)
-    sum_same(
-      groups.entry_list(),
-      group => group.value.count_of(report),
-      group => group.value.sum(other => Int(other == report)),
-    )
   }
 
   groups
-}
-
-proof fn count_is_a_sum(reports: [Report], report: Report) {
-  claim reports.count_of(report) == reports.sum(other => Int(other == report))
-
-  if reports.size > 0 { count_is_a_sum(reports[..reports.size - 1], report) }
 }
 
 // Groups the isolated reports again, a piece at a time.
@@ -86,7 +65,6 @@ pub fn find(network: Network, take earlier: Findings, thresholds: Thresholds) ->
 
   var findings = Findings { outages: earlier.outages, isolated: [] }
   for at, group in groups {
-    invariant every outage in findings.outages { outage.is_sound(network) }
     invariant every report: Report {
       findings.times_listed(report)
         == (old earlier).outages.sum(outage => outage.reports.count_of(report))

@@ -29,7 +29,6 @@ fn agreed_piece(network: Network, outage: Outage, agree: Agreement) -> Size? {
 
   lines = Set.of(outage.reports.map(report => report.line)).keys()
   ends = lines.map(line => network.lines[line].piece)
-  prove every report in outage.reports { lines.has(report.line) }
   proof crowds.size_is_count(lines, network.lines.size, line => is_reported(outage.reports, line))
   prove every piece in 0..network.equipment.pieces.size {
     is_agreed(network, outage, agree, piece)

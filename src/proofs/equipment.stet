@@ -17,11 +17,6 @@ spec fn Equipment.arrivals(self, ends: [Size], limit: Int, piece: Int) -> Int {
   ends.count(end => @climb(end, limit) == piece)
 }
 
-proof fn all_start_in_place(equipment: Equipment, ends: [Size], piece: Int) {
-  require every end in ends { end < equipment.pieces.size }
-  claim equipment.arrivals(ends, equipment.pieces.size, piece) == ends.count(end => end == piece)
-}
-
 proof fn climb_past(equipment: Equipment, end: Int, at: Int) {
   require 0 <= at < equipment.pieces.size
   decreases end
@@ -110,7 +105,6 @@ proof fn majorities_are_on_one_route(equipment: Equipment, ends: [Size], lower: 
   claim every upper in 0..=lower {
     if equipment.served_count(upper, ends) * 2 > ends.size { equipment.serves(upper, lower) }
   } by {
-    counts_overlap(ends, end => equipment.serves(upper, end), end => equipment.serves(lower, end))
     prove every end in ends {
       if equipment.serves(upper, end) and equipment.serves(lower, end) {
         equipment.serves(upper, lower)

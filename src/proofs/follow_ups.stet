@@ -139,15 +139,6 @@ proof fn group_fits_its_taker(
   }
 }
 
-spec fn Case.is_of(self, outage: Outage) -> Bool {
-  @reports == outage.reports and @start == outage.start and @piece == outage.piece
-}
-
-proof fn outage_fits(network: Network, outage: Outage, case: Case) {
-  require is_identified(network, outage), case.is_of(outage)
-  claim case.fits(network)
-}
-
 proof fn cases_list_every_report(
   findings: Findings,
   in_turn: [Outage],
@@ -166,31 +157,7 @@ proof fn cases_list_every_report(
       == in_turn.map(outage => outage.reports.count_of(report))
     prove shared.sum(case => case.reports.count_of(report))
       == in_turn.sum(outage => outage.reports.count_of(report))
-    lone_cases_add_up(lone, findings.isolated, report)
   }
-}
-
-proof fn lone_cases_add_up(lone: [Case], isolated: [Report], report: Report) {
-  require lone.size == isolated.size, every at, case in lone { case.reports == [isolated[at]] }
-  claim lone.sum(case => case.reports.count_of(report)) == isolated.count_of(report)
-
-  if lone.size > 0 {
-    lone_cases_add_up(lone[..lone.size - 1], isolated[..lone.size - 1], report)
-  }
-}
-
-proof fn taken_case_keeps_nothing(
-  equipment: Equipment,
-  cases: [Case],
-  takers: [Size],
-  groups: [List<Report>],
-  taken: Size,
-) {
-  require are_gathered(cases, takers, groups, cases.size), taken < cases.size
-  require every turn in 0..cases.size { is_settled(equipment, cases, takers, turn) }
-  claim takers[taken] == taken or groups[taken].is_empty()
-
-  if groups[taken].first() is some(report) { prove groups[taken].has(report) }
 }
 
 proof fn piece_is_kept(network: Network, before: Outage, after: Outage) {
@@ -201,16 +168,4 @@ proof fn piece_is_kept(network: Network, before: Outage, after: Outage) {
   }
 
   claim after.piece == before.piece
-
-  prove before.names_nearest_piece(network) and before.reports.size > 0
-
-  if before.piece is some(named) {
-    prove serves_all(network, named, after.reports)
-    prove named < network.equipment.pieces.size
-  }
-
-  if after.piece is some(named) {
-    prove serves_all(network, named, before.reports)
-    prove named < network.equipment.pieces.size
-  }
 }
