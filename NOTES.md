@@ -4,7 +4,7 @@
 None.
 
 ## Rules that must always hold
-All but rule 8 hold with or without `--trace`.
+Rules 1 to 7 hold with or without `--trace`.
 1. Every report is in exactly one outage, or is marked isolated.
 2. The order in which the reports arrive never changes the answer.
 3. Repeat calls about one line count once toward a crowd, and one household alone is never an outage.

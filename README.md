@@ -8,7 +8,8 @@ Build it with `stet build`, and try it on the example:
 
     tmp/main --equipment example/equipment.csv --lines example/lines.csv example/reports.csv
 
-The output begins like this, and example/findings.txt has all of it. Add `--json` for JSON.
+The output begins like this, and example/findings.txt has all of it. Add `--json` for JSON,
+and `--trace` to [trace each outage to its equipment](#tracing-outages-to-their-equipment).
 
     12 reports: 8 in 2 outages, 4 isolated
 
@@ -48,6 +49,36 @@ With a million lines, 140,000 reports took 3 seconds. At `--radius 2000` they to
 all for one outage of 40,000 lines. When every line called within an hour, it took one to two minutes
 and 400 MB.
 
+## Tracing outages to their equipment
+Place and time alone can point at the wrong equipment. One unrelated call from next door hides a
+cabinet, a pole's few lines are lost in a city, and a rural exchange shows as many small outages.
+`--trace` groups the reports as above, and then takes three more steps. Each counts different lines,
+however often they called. A piece *serves* the lines on it and on everything downstream.
+
+1. **Strays.** In each outage, it finds the piece farthest downstream that serves at least `--agree`
+   percent of the lines (a whole number from 51 to 100; 80 by default). Reports about lines that the
+   piece doesn't serve leave. If there's no such piece, none do. One outage's strays are grouped again
+   among themselves, with all subscribers counting toward density, and this step applies to any outage
+   that they form. The rest are isolated.
+2. **Small faults.** For each piece, the isolated reports about lines directly on it are grouped again,
+   as though those lines were the only subscribers.
+3. **Follow-ups.** The outages take turns: most lines first, and then by first report. An outage's *span*
+   runs from its start until `--hold` after its last report, including both ends. (That's written like
+   `--window`, may be zero, and is 2h by default.) It takes in each isolated report in the span whose
+   line its equipment serves. It also takes in the whole of each outage that's still waiting, starts in
+   the span and has only such lines. None of that lengthens the span. It takes nothing if it names no
+   equipment, or if its lines are fewer than `--share` percent of those that its equipment serves.
+
+Each outage is then described from its final reports. The text gains a row under `Equipment`, such as
+`Serves     1,024 subscribers`, and the JSON gains `subscribers`. If no equipment is named, the row is
+left out and the field is null. `--agree` and `--hold` are refused without `--trace`.
+
+**Its limit:** neighboring pieces that fail together may show as one fault upstream.
+
+With a million lines and 140,000 reports, tracing added about a second, whether there were two outages
+or 40,000. The time also grows with how far the lines are below the top of the network: with a chain of
+10,000 pieces it added 3 seconds, and with one of 250,000 more than half a minute.
+
 ## What's proved
 These hold for every run that succeeds. They take the CSV, JSON and time libraries' own claims as given.
 
@@ -58,7 +89,7 @@ These hold for every run that succeeds. They take the CSV, JSON and time librari
   time and line.
 - A line's place comes from its own row's latitude and longitude. Converting those is only tested.
 
-**Grouping** (`find` in src/outages.stet, against the definitions in src/rules.stet)
+**Grouping, without `--trace`** (`find` in src/outages.stet, against the definitions in src/rules.stet)
 - Every report is in exactly one outage or is isolated, and any order of the reports gives the same
   findings.
 - The outages are exactly those that steps 1 to 4 give, including which one an edge report joins.
@@ -68,7 +99,7 @@ These hold for every run that succeeds. They take the CSV, JSON and time librari
   With the same center, a radius of a meter less wouldn't.
 - Outages are listed by their start, and reports by time and then name.
 
-**What can't go wrong** (src/harms.stet)
+**What can't go wrong, without `--trace`** (src/harms.stet)
 - If all the reports are about fewer than `--min-lines` lines, there's no outage, however often those call.
 - Every outage has a report with a full crowd around it. Part of that crowd may be nearer to another
   outage, so the outage itself is only sure to have two lines.
@@ -77,8 +108,21 @@ These hold for every run that succeeds. They take the CSV, JSON and time librari
 - If some reports have no neighbor among the rest, no outage has some of each.
 - Adding subscribers who don't call never creates a crowd.
 
+**With `--trace`** (`find` in src/tracing.stet, and the three steps that it calls)
+- Every report is in exactly one outage or is isolated, and any order of the reports gives the same
+  findings. One household alone is never an outage.
+- Each outage's equipment, start, count of lines and area are right for its final reports, and the lists
+  are in order, all as under Grouping.
+- A piece's count of subscribers is the number of lines that it serves.
+- The piece that step 1 picks is the farthest downstream that serves `--agree` percent of the lines, and
+  it picks one whenever there is one.
+- Taking in follow-ups never changes an outage's start or its equipment, and it keeps its own reports.
+- Given the order of turns and each outage's span, every report and outage goes where taking turns
+  would put it. Working out that order and those spans is only tested.
+
 **Printing** (src/output.stet, `run` in src/main.stet)
 - The command groups all the reports that it read, with the options' thresholds, and prints those findings.
+  It prints traced findings exactly when `--trace` is given, using `--agree` and `--hold` or their defaults.
 - The JSON reads back as exactly the findings.
 - The text has one row for each report, with its name, time and line, under its own outage's heading or
   under "Isolated". No cell is padded by more than 40 spaces. What the summary and the headings say is
@@ -95,9 +139,11 @@ These hold for every run that succeeds. They take the CSV, JSON and time librari
 - Turning latitudes and longitudes into points, which the proofs take as given. Distances are compared
   with the haversine formula.
 - Where an area is centered.
-- The text's summary, its alignment and each outage's heading (number, start, area, equipment and counts),
-  and the names of the JSON's fields.
+- With `--trace`: which reports leave as strays and how they're grouped again, which small faults are
+  found, the order of turns, each outage's span and whether it has enough lines to take anything in.
+- The text's summary, its alignment and each outage's heading (number, start, area, equipment,
+  subscribers and counts), and the names of the JSON's fields.
 
-Random towns go through the whole command as untidy CSV files, and both outputs are compared with the
-plain model in src/model.tests. test/large.sh and test/trickle.sh run a million lines through the built
-program.
+Random towns go through the whole command as untidy CSV files, with and without `--trace`, and both
+outputs are compared with the plain model in src/model.tests. test/large.sh, test/storm.sh and
+test/trickle.sh run a million lines through the built program.

@@ -57,7 +57,8 @@ spec fn is_settled(equipment: Equipment, cases: [Case], takers: [Size], turn: In
     }
 }
 
-// The first in turn of the outages whose spans are open on a case's piece or upstream of it.
+// The first in turn of the outages whose spans are open on a case's piece or upstream of it, or
+// the case itself if that's sooner. `open` lists them by piece, and loses those that have ended.
 fn first_open(
   equipment: Equipment,
   cases: [Case],
