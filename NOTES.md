@@ -1,10 +1,13 @@
 # Notes
 
 ## Open questions for the owner
-None.
+- With `--skip-copies`, what should happen to rows that have one report name but different times or lines?
+  The ticket says to keep the first, but then the order of the rows would change the answer, against rule 2.
+  So such a file is still refused. If exports do correct a report's time or line, we need a way to choose
+  that doesn't depend on the order, such as the earliest time or a column that says which row is newer.
 
 ## Rules that must always hold
-Rules 1 to 7 hold with or without `--trace`.
+Rules 1 to 7 hold with or without `--trace`, and rules 1 to 9 with or without `--skip-copies`.
 1. Every report is in exactly one outage, or is marked isolated.
 2. The order in which the reports arrive never changes the answer.
 3. Repeat calls about one line count once toward a crowd, and one household alone is never an outage.
@@ -15,6 +18,9 @@ Rules 1 to 7 hold with or without `--trace`.
 7. An outage starts at its first report, and its area covers every line in it.
 8. Without `--trace`, no report is moved after the grouping, and no count of subscribers is printed.
 9. Taking in follow-ups never changes an outage's start or its equipment.
+10. With `--skip-copies`, repeating rows of a valid reports file never changes what's printed.
+11. On a file with no copies, `--skip-copies` changes nothing.
+12. Without `--skip-copies`, a report that's listed twice is refused.
 
 ## Other rules
 - A report that's equally near two clusters joins the one nearer in time, then the one with the earlier
@@ -32,7 +38,8 @@ Rules 1 to 7 hold with or without `--trace`.
 - 0, 0 is an ordinary place, so lines that an export puts there for want of an address are neighbors.
 - One bad row stops the run, even a report about an unknown line.
 - Names are case-sensitive, and spaces around them are dropped. A name that's empty, or listed twice in
-  its own file, is refused, and so is equipment that's unknown or upstream of itself.
+  its own file, is refused, and so is equipment that's unknown or upstream of itself. The one exception is
+  a report's copy under `--skip-copies`.
 - Headings are matched whatever their case. A file is refused if a column that's used is missing or is
   there twice, or if a row has more or fewer cells than the header.
 - In the text, a name's control characters and direction marks print as U+FFFD. The JSON keeps them.
@@ -44,3 +51,9 @@ With `--trace`:
 - The strays of two outages are never grouped together in step 1, nor with reports that were already isolated.
 - An outage that takes nothing has still had its turn, so no later one takes it in.
 - `--agree` and `--share` are met by exactly that percentage, and nothing is rounded.
+
+With `--skip-copies`:
+- A copy has an earlier row's report name, time and line. Times are compared as moments, to the microsecond,
+  so the offset that they're written with doesn't matter.
+- A row with an earlier row's name and another time or line stops the run with exit code 1. If that time or
+  line is itself a mistake, the message is the usual one for that mistake.
