@@ -204,10 +204,11 @@ spec fn is_report_of(row: [List<u8>], report: Report, lines: [Line]) -> Bool {
     and line.name == line_name
 }
 
-pub fn read_reports(text: Str, network: Network) -> List<Report> {
+// A copy is a row with the same name, time and line as an earlier one.
+pub fn read_reports(text: Str, network: Network, skip_copies: Bool = false) -> List<Report> {
   // Each row becomes one report, with that row's name, time and line.
   spec rows = rows_of(text, ["report", "time", "line"])
-  claim if succeeds {
+  claim if succeeds and not skip_copies {
     result.size == rows.size
       and every at, report in result { is_report_of(rows[at], report, network.lines) }
   }
@@ -219,17 +220,30 @@ pub fn read_reports(text: Str, network: Network) -> List<Report> {
   var file = Sheet.open(text, ["report", "time", "line"])
   while file.next() {
     // The reports so far are the rows so far.
-    invariant reports.size <= rows.size and file.rows_left() == rows[reports.size..]
-    invariant every at, report in reports { is_report_of(rows[at], report, network.lines) }
+    invariant if not skip_copies {
+      reports.size <= rows.size
+        and file.rows_left() == rows[reports.size..]
+        and every at, report in reports { is_report_of(rows[at], report, network.lines) }
+    }
+
     invariant every report in reports { names.indexes.has(report.name) }
 
     name = file.cell(0)
-    names.add(name)
-    reports.push(Report {
+    original = if skip_copies { names.indexes.get(name.text) } else { none }
+    if original is none { names.add(name) }
+    report = Report {
       name: name.text,
       time: read_time(file.cell(1)),
       line: lines.index_of(file.cell(2)),
-    })
+    }
+
+    match original {
+      none => reports.push(report)
+      // Keeping the first of two that differ would let the rows' order change the findings.
+      some(at) => if report != reports[at] {
+        fail name.mistake("report \"{name.text}\" is listed twice, with a different time or line")
+      }
+    }
   }
 
   reports

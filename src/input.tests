@@ -6,8 +6,8 @@ fn network_of(rows: Str) -> Network {
   read_lines("line,latitude,longitude,equipment\n{rows}", equipment_of("exchange,\npole,exchange"))
 }
 
-fn reports_of(rows: Str) -> List<Report> {
-  read_reports("report,time,line\n{rows}", network_of("a,0,0,pole\nb,0,0,pole"))
+fn reports_of(rows: Str, skip_copies: Bool = false) -> List<Report> {
+  read_reports("report,time,line\n{rows}", network_of("a,0,0,pole\nb,0,0,pole"), skip_copies)
 }
 
 test "equipment may be listed before its parent" {
@@ -152,5 +152,41 @@ test "a report needs a name of its own and a known line" {
   expect reports_of("r,2027-01-08T09:30:00Z,a\nr,2027-01-08T09:31:00Z,b") fails Mistake {
     line_number: 3,
     message: `report "r" is listed twice`,
+  }
+}
+
+test "a copy is checked like any other row" {
+  first = "r,2027-01-08T09:30:00Z,a"
+  (row, message) = each(
+    (
+      "r,2027-01-08T09:30:00,a",
+      `time "2027-01-08T09:30:00" isn't a time such as 2027-01-08T09:30:00Z`,
+    ),
+    ("r,2027-01-08T09:30:00Z,c", `unknown line "c"`),
+    ("r,2027-01-08T09:30:00Z", "a row has a different number of cells than the header"),
+    (",2027-01-08T09:30:00Z,a", "the report has no name"),
+  )
+  expect reports_of("{first}\n{first}\n{row}", skip_copies: true) fails Mistake(mistake)
+    and mistake == Mistake { line_number: 4, message }
+}
+
+test "unless copies are skipped, a repeated name is reported before the row's other mistakes" {
+  expect reports_of("r,2027-01-08T09:30:00Z,a\nr,soon,c") fails Mistake {
+    line_number: 3,
+    message: `report "r" is listed twice`,
+  }
+}
+
+test "rows with one name and different times or lines are refused, whichever comes first" {
+  row = "r,2027-01-08T09:30:00Z,a"
+  other = each(
+    "r,2027-01-08T09:30:00.000001Z,a",
+    "r,2027-01-08T09:30:00+01:00,a",
+    "r,2027-01-08T09:30:00Z,b",
+  )
+  rows = each("{row}\n{row}\n{other}", "{other}\ns,2027-01-08T09:30:00Z,a\n{row}")
+  expect reports_of(rows, skip_copies: true) fails Mistake {
+    line_number: 4,
+    message: `report "r" is listed twice, with a different time or line`,
   }
 }

@@ -25,6 +25,7 @@ data Options {
   trace: Bool,               // trace each outage to its equipment
   agree: Agreement?,         // the share of lines that --trace needs on a piece (80 by default)
   hold: Window?,             // how long --trace waits for follow-ups (2h by default)
+  skip_copies: Bool,         // skip rows that repeat an earlier report's name, time and line
   json: Bool,                // print JSON
 } where trace or (agree is none and hold is none), "--agree and --hold need --trace"
 
@@ -66,12 +67,14 @@ fn run(options: Options) {
     last input.read_equipment returned made and made.pieces == given.pieces
   }
 
-  claim before input.read_reports(_, given) {
-    last input.read_lines returned made and identical(made, given)
+  claim before input.read_reports(_, given, skip_copies) {
+    last input.read_lines returned made
+      and identical(made, given)
+      and skip_copies == options.skip_copies
   }
 
   claim before outages.find(given, calls, thresholds) {
-    last input.read_reports(_, known) returned made
+    last input.read_reports(_, known, _) returned made
       and identical(known, given)
       and made == calls
       and thresholds.radius == options.radius
@@ -81,7 +84,7 @@ fn run(options: Options) {
   }
 
   claim before tracing.find(given, calls, thresholds, settings) {
-    last input.read_reports(_, known) returned made
+    last input.read_reports(_, known, _) returned made
       and identical(known, given)
       and made == calls
       and thresholds.radius == options.radius
@@ -115,7 +118,8 @@ fn run(options: Options) {
 
   equipment = load(options.equipment, text => input.read_equipment(text))
   network = load(options.lines, text => input.read_lines(text, equipment))
-  reports = load(options.reports?.file(), text => input.read_reports(text, network))
+  reports =
+    load(options.reports?.file(), text => input.read_reports(text, network, options.skip_copies))
 
   Options { radius, window, min_lines, share, .. } = options
   thresholds = Thresholds { radius, window, min_lines, share }

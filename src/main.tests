@@ -497,3 +497,183 @@ test "the hold may be zero, or longer than any calendar" with scenarios {
     expect summary("--trace --hold 300000000h") == "13 reports: 9 in 2 outages, 4 isolated"
   })
 }
+
+// The owner's cases for --skip-copies are all in this hamlet.
+const hamlet_lines = """
+  line,latitude,longitude,equipment
+  L1,50.7260,-3.5270,CAB-A
+  L2,50.7263,-3.5264,CAB-A
+  L3,50.7271,-3.5251,CAB-A
+  L4,50.7274,-3.5246,CAB-A
+  L5,50.7130,-3.5200,CAB-B
+  L6,50.7132,-3.5196,CAB-B
+
+  """
+
+fn with_hamlet(reports: Str, scene: fn()) {
+  with_example(() => {
+    write_file("equipment.csv", "equipment,parent\nEX,\nCAB-A,EX\nCAB-B,EX\n")
+    write_file("lines.csv", hamlet_lines)
+    write_file("reports.csv", reports)
+    scene()
+  })
+}
+
+fn expect_skipped(reports: Str, options: Str, expected: Str) {
+  with_hamlet(reports, () => {
+    command = "{town} --skip-copies {options}"
+    expect run_command("{command} reports.csv") == CommandResult { stdout: expected }
+    expect run_command(command, input: reports) == CommandResult { stdout: expected }
+  })
+}
+
+test "the reports where two exports overlap are listed and counted once" with scenarios {
+  reports = """
+    report,time,line
+    R1,2027-01-08T09:02:00Z,L1
+    R2,2027-01-08T09:06:00Z,L2
+    R3,2027-01-08T09:10:00Z,L5
+    R2,2027-01-08T09:06:00Z,L2
+    R3,2027-01-08T09:10:00Z,L5
+    R4,2027-01-08T09:20:00Z,L3
+    R5,2027-01-08T09:41:00Z,L4
+
+    """
+  expected = """
+    5 reports: 4 in 1 outage, 1 isolated
+
+    Outage 1
+      Start      2027-01-08T09:02:00Z
+      Area       within 116 m of 50.7267, -3.52578
+      Equipment  CAB-A
+      4 reports about 4 lines
+        R1  2027-01-08T09:02:00Z  L1
+        R2  2027-01-08T09:06:00Z  L2
+        R4  2027-01-08T09:20:00Z  L3
+        R5  2027-01-08T09:41:00Z  L4
+
+    Isolated
+        R3  2027-01-08T09:10:00Z  L5
+
+    """
+  expect_skipped(reports, "", expected)
+}
+
+test "a copy may differ in its spaces, its offset and the columns that are ignored" with scenarios {
+  reports = """
+    report,time,line,status
+    R1,2027-01-08T09:02:00Z,L1,open
+    R2,2027-01-08T09:06:00Z,L2,open
+    R4,2027-01-08T09:20:00Z,L3,open
+     R1 ,2027-01-08T10:02:00+01:00,L1,assigned
+    R1,2027-01-08T09:02:00Z,L1,closed
+
+    """
+  expected = """
+    3 reports: 3 in 1 outage, 0 isolated
+
+    Outage 1
+      Start      2027-01-08T09:02:00Z
+      Area       within 103 m of 50.72647, -3.52617
+      Equipment  CAB-A
+      3 reports about 3 lines
+        R1  2027-01-08T09:02:00Z  L1
+        R2  2027-01-08T09:06:00Z  L2
+        R4  2027-01-08T09:20:00Z  L3
+
+    """
+  expect_skipped(reports, "", expected)
+}
+
+test "rows with different names are never copies, even if only the case differs" with scenarios {
+  reports = """
+    report,time,line
+    R1,2027-01-08T09:02:00Z,L1
+    r1,2027-01-08T09:02:00Z,L1
+    R9,2027-01-08T09:02:00Z,L1
+    R1,2027-01-08T09:02:00Z,L1
+    R2,2027-01-08T09:06:00Z,L2
+    R2,2027-01-08T09:06:00Z,L2
+
+    """
+  expected = """
+    4 reports: 0 in 0 outages, 4 isolated
+
+    Isolated
+        R1  2027-01-08T09:02:00Z  L1
+        R9  2027-01-08T09:02:00Z  L1
+        r1  2027-01-08T09:02:00Z  L1
+        R2  2027-01-08T09:06:00Z  L2
+
+    """
+  expect_skipped(reports, "", expected)
+}
+
+test "copies are skipped with --trace and in the JSON" with scenarios {
+  reports = """
+    report,time,line
+    R1,2027-01-08T09:02:00Z,L1
+    R2,2027-01-08T09:06:00Z,L2
+    R3,2027-01-08T09:10:00Z,L5
+    R4,2027-01-08T09:20:00Z,L3
+    R6,2027-01-08T11:00:00Z,L4
+    R4,2027-01-08T09:20:00Z,L3
+    R6,2027-01-08T11:00:00Z,L4
+
+    """
+  expected = `{"outages":[{"start":"2027-01-08T09:02:00Z",`
+    + `"area":{"latitude":50.7267000,"longitude":-3.5257800,"radius_meters":116},`
+    + `"equipment":"CAB-A","subscribers":4,"line_count":4,"reports":[`
+    + `{"report":"R1","time":"2027-01-08T09:02:00Z","line":"L1"},`
+    + `{"report":"R2","time":"2027-01-08T09:06:00Z","line":"L2"},`
+    + `{"report":"R4","time":"2027-01-08T09:20:00Z","line":"L3"},`
+    + `{"report":"R6","time":"2027-01-08T11:00:00Z","line":"L4"}]}],`
+    + `"isolated":[{"report":"R3","time":"2027-01-08T09:10:00Z","line":"L5"}]}`
+    + "\n"
+  expect_skipped(reports, "--trace --json", expected)
+}
+
+const two_reports = "report,time,line\nR1,2027-01-08T09:02:00Z,L1\nR2,2027-01-08T09:06:00Z,L2\n"
+const three_reports = two_reports + "R4,2027-01-08T09:20:00Z,L3\n"
+
+test "without --skip-copies, a copy is refused" with scenarios {
+  with_hamlet(three_reports + "R2,2027-01-08T09:06:00Z,L2\n", () => {
+    expect run_command("{town} reports.csv")
+      == refusal(1, `reports.csv:5: report "R2" is listed twice`)
+  })
+}
+
+test "--skip-copies doesn't apply to lines or equipment" with scenarios {
+  with_hamlet(three_reports, () => {
+    command = "{town} reports.csv --skip-copies"
+    write_file("lines.csv", hamlet_lines + "L6,50.7132,-3.5196,CAB-B\n")
+    expect run_command(command) == refusal(1, `lines.csv:8: line "L6" is listed twice`)
+
+    write_file("equipment.csv", "equipment,parent\nEX,\nEX,\n")
+    expect run_command(command) == refusal(1, `equipment.csv:3: equipment "EX" is listed twice`)
+  })
+}
+
+test "a mistake in a copy stops the run" with scenarios {
+  with_hamlet(two_reports + "R1,2027-01-08T09:02:00,L1\n", () => {
+    expect run_command("{town} reports.csv --skip-copies") == refusal(
+      1,
+      `reports.csv:4: time "2027-01-08T09:02:00" isn't a time such as 2027-01-08T09:30:00Z`,
+    )
+  })
+}
+
+// Keeping the first R4 would give an outage in one order, and none in the other.
+test "the order of two rows that disagree can't decide whether there's an outage" with scenarios {
+  (near, far) = ("R4,2027-01-08T09:20:00Z,L3\n", "R4,2027-01-08T09:20:00Z,L5\n")
+  with_hamlet(two_reports + each(near + far, far + near), () => {
+    expect run_command("{town} reports.csv --skip-copies")
+      == refusal(1, `reports.csv:5: report "R4" is listed twice, with a different time or line`)
+  })
+}
+
+test "the help gives --skip-copies" with scenarios {
+  with_example(() => {
+    expect run_command("--help").stdout.contains("--skip-copies")
+  })
+}
