@@ -74,8 +74,10 @@ pub fn Export.lines_csv(self, edit rng: Rng) -> Text {
   untidy_csv(["line", "latitude", "longitude", "equipment"], rows, edit rng)
 }
 
-pub fn Export.reports_csv(self, edit rng: Rng) -> Text {
-  rows: List<List<Text>> = @town.calls.map(call => [
+// Each call has up to `max_copies` more rows, each with its own offset and padding.
+pub fn Export.reports_csv(self, edit rng: Rng, max_copies: Size = 0) -> Text {
+  calls = @town.calls.flat_map(call => List.filled(1 + rng.below(max_copies + 1), call))
+  rows: List<List<Text>> = calls.map(call => [
     call.name,
     time_at(call.minute).format_with_offset((rng.below(5) - 2) * 90),
     line_name(call.home),

@@ -233,6 +233,28 @@ test "from untidy files, the JSON and the text both say what the model does" (se
   })
 }
 
+test "with --skip-copies, a town prints the same with any copies or none" (seed: u64)
+    with scenarios {
+  var rng = random.new(seed)
+  export = Export.of(
+    if each(false, true) { Town.random_traced(edit rng) } else { Town.random(edit rng) },
+    edit rng,
+  )
+  with_example(() => {
+    write_file("equipment.csv", Export.equipment_csv(edit rng))
+    write_file("lines.csv", export.lines_csv(edit rng))
+    reports = export.reports_csv(edit rng)
+    with_copies = export.reports_csv(edit rng, max_copies: 3)
+    for format in ["", "--json"] {
+      command = "{town} {export.options()} {format}"
+      usual = run_command(command, input: reports)
+      expect usual.exit_code == 0 and usual.stderr == ""
+      expect run_command("{command} --skip-copies", input: reports) == usual
+      expect run_command("{command} --skip-copies", input: with_copies) == usual
+    }
+  })
+}
+
 // The owner's cases for --trace are all in this village.
 const village_equipment = """
   equipment,parent

@@ -49,6 +49,11 @@ Outage 2
 Isolated
 END
 
+# Two exports of the same reports, joined under one header.
+{ cat reports.csv; tail -n +2 reports.csv; } > twice.csv
+"$PROGRAM" --equipment equipment.csv --lines lines.csv twice.csv --skip-copies > skipped
+cmp out skipped
+
 "$PROGRAM" --equipment equipment.csv --lines lines.csv reports.csv --trace > out
 grep -v '^    R' out > summary
 
@@ -73,3 +78,6 @@ Outage 2
 
 Isolated
 END
+
+"$PROGRAM" --equipment equipment.csv --lines lines.csv --trace --skip-copies < twice.csv > skipped
+cmp out skipped
