@@ -6,6 +6,8 @@ import ./geo { Degrees, Latitude, Longitude, Point, Position }
 import ./network { Line, Network, Report }
 import ./sheet { Cell, Mistake, Sheet, rows_of }
 
+part proofs/input
+
 // The names of one kind of thing, numbered in the order that they were added.
 type Names { kind: Text, indexes: Map<Text, Size> = Map() }
 
@@ -213,17 +215,40 @@ pub fn read_reports(text: Str, network: Network, skip_copies: Bool = false) -> L
       and every at, report in result { is_report_of(rows[at], report, network.lines) }
   }
 
+  // Even if copies are skipped, every row's name, time and line are in a report, and none is made
+  // up.
+  claim if succeeds {
+    every row in rows {
+      any report in result { is_report_of(row, report, network.lines) }
+    }
+  }
+
+  claim if succeeds {
+    every report in result {
+      any row in rows { is_report_of(row, report, network.lines) }
+    }
+  }
+
   claim if succeeds { result.all_distinct(report => report.name) }
 
   lines = Names.of("line", network.lines, line => line.name)
   var names = Names { kind: "report" }, reports = List<Report>()
   var file = Sheet.open(text, ["report", "time", "line"])
+  spec var done = 0
   while file.next() {
-    // The reports so far are the rows so far.
+    // The reports so far are the rows so far, less any copies.
+    invariant 0 <= done <= rows.size and file.rows_left() == rows[done..]
     invariant if not skip_copies {
-      reports.size <= rows.size
-        and file.rows_left() == rows[reports.size..]
+      reports.size == done
         and every at, report in reports { is_report_of(rows[at], report, network.lines) }
+    }
+
+    invariant every at in 0..done {
+      any report in reports { is_report_of(rows[at], report, network.lines) }
+    }
+
+    invariant every report in reports {
+      any row in rows { is_report_of(row, report, network.lines) }
     }
 
     invariant every report in reports { names.indexes.has(report.name) }
@@ -237,6 +262,9 @@ pub fn read_reports(text: Str, network: Network, skip_copies: Bool = false) -> L
       line: lines.index_of(file.cell(2)),
     }
 
+    prove is_report_of(rows[done], report, network.lines)
+    spec done += 1
+
     match original {
       none => reports.push(report)
       // Keeping the first of two that differ would let the rows' order change the findings.
@@ -247,4 +275,38 @@ pub fn read_reports(text: Str, network: Network, skip_copies: Bool = false) -> L
   }
 
   reports
+}
+
+// Files with the same rows, in any order and however often each is repeated, give the same reports,
+// with or without skipping. Each `order_is_ignored` goes on from there to the same findings.
+pub proof fn copies_are_ignored(
+  a: Str,
+  b: Str,
+  network: Network,
+  skip_in_a: Bool,
+  skip_in_b: Bool,
+) {
+  spec rows_a = rows_of(a, ["report", "time", "line"])
+  spec rows_b = rows_of(b, ["report", "time", "line"])
+
+  require network.lines.all_distinct(line => line.name)
+  require every row in rows_a { rows_b.has(row) }
+  require every row in rows_b { rows_a.has(row) }
+
+  claim if read_reports(a, network, skip_in_a) returns first {
+    if read_reports(b, network, skip_in_b) returns second { is_permutation(first, second) }
+  }
+
+  if read_reports(a, network, skip_in_a) returns first {
+    if read_reports(b, network, skip_in_b) returns second {
+      no_report_is_missing(rows_a, first, rows_b, second, network.lines)
+      no_report_is_missing(rows_b, second, rows_a, first, network.lines)
+      prove every report in first + second {
+        first.count_of(report) == second.count_of(report)
+      } by {
+        is_listed_once(first, report)
+        is_listed_once(second, report)
+      }
+    }
+  }
 }
