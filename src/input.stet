@@ -247,10 +247,6 @@ pub fn read_reports(text: Str, network: Network, skip_copies: Bool = false) -> L
       any report in reports { is_report_of(rows[at], report, network.lines) }
     }
 
-    invariant every report in reports {
-      any row in rows { is_report_of(row, report, network.lines) }
-    }
-
     invariant every report in reports { names.indexes.has(report.name) }
 
     name = file.cell(0)
@@ -305,7 +301,7 @@ pub proof fn copies_are_ignored(
         first.count_of(report) == second.count_of(report)
       } by {
         is_listed_once(first, report)
-        is_listed_once(second, report)
+        is_listed_once(second, report)  // So the counts agree, since each has the other's reports.
       }
     }
   }

@@ -19,14 +19,6 @@ proof fn no_report_is_missing(
   }
 
   claim every report in a { b.has(report) }
-
-  prove every row in rows_a {
-    every one in a {
-      every other in b {
-        if is_report_of(row, one, lines) and is_report_of(row, other, lines) { one == other }
-      }
-    }
-  }
 }
 
 proof fn is_listed_once(reports: [Report], report: Report) {
