@@ -34,6 +34,19 @@ other columns are ignored.
 It exits with 1 for a mistake in a file, with 2 for a wrong option or a file that can't be read, and
 with 3 if the output can't be written. A closed pipe, as with `| head`, ends it quietly with 141.
 
+### Reports that were exported twice
+A report that's listed twice is refused. If you've joined overlapping exports under one header, add
+`--skip-copies`. It keeps the first row of each report and skips its copies without a message, however
+many there are and wherever they are.
+- A copy has the same report name, time and line. Its time may be written with another offset, and the
+  columns that are ignored may differ. Rows with different report names are never copies.
+- Rows with one name but different times or lines are still refused, with exit code 1. Keeping the first
+  would let the order of the rows change the findings.
+- A copy is checked like any other row, so a mistake in it stops the run.
+- A line or a piece of equipment that's listed twice is still refused.
+
+With a million lines and 140,000 reports, each listed twice, a run took 3 seconds.
+
 ## How reports are grouped
 It uses DBSCAN, with a bar that rises with the density of subscribers.
 1. Two reports are *neighbors* if they're within `--radius` meters (300) and `--window` (30m).
@@ -85,9 +98,14 @@ These hold for every run that succeeds. They take the CSV, JSON and time librari
 **Reading** (src/sheet.stet, src/input.stet)
 - Each column that's used is in its file exactly once.
 - Each row of a file becomes exactly one piece of equipment, line or report, with a name of its own.
+  With `--skip-copies`, several rows may become one report.
 - A piece has the parent that its row names, a line has its row's equipment, and a report has its row's
   time and line.
 - A line's place comes from its own row's latitude and longitude. Converting those is only tested.
+- With `--skip-copies`, every row's name, time and line are still in a report, no report is made up, and
+  no two share a name. So a row that differs from the one that's kept is never skipped.
+- Two reports files with the same rows, in any order and however often each is repeated, give the same
+  reports, with `--skip-copies` or without, if both are accepted. That copies are accepted is only tested.
 
 **Grouping, without `--trace`** (`find` in src/outages.stet, against the definitions in src/rules.stet)
 - Every report is in exactly one outage or is isolated, and any order of the reports gives the same
@@ -121,6 +139,7 @@ These hold for every run that succeeds. They take the CSV, JSON and time librari
   would put it. Working out that order and those spans is only tested.
 
 **Printing** (src/output.stet, `run` in src/main.stet)
+- The command skips copies only when `--skip-copies` is given.
 - The command groups all the reports that it read, with the options' thresholds, and prints those findings.
   It prints traced findings exactly when `--trace` is given, using `--agree` and `--hold` or their defaults.
 - The JSON reads back as exactly the findings.
@@ -145,5 +164,6 @@ These hold for every run that succeeds. They take the CSV, JSON and time librari
   subscribers and counts), and the names of the JSON's fields.
 
 Random towns go through the whole command as untidy CSV files, with and without `--trace`, and both
-outputs are compared with the plain model in src/model.tests. test/large.sh, test/storm.sh and
-test/trickle.sh run a million lines through the built program.
+outputs are compared with the plain model in src/model.tests. With `--skip-copies`, they have to print
+the same with random copies or none. test/large.sh, test/storm.sh and test/trickle.sh run a million lines
+through the built program.
