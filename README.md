@@ -96,7 +96,7 @@ or 40,000. The time also grows with how far the lines are below the top of the n
 These hold for every run that succeeds. They take the CSV, JSON and time libraries' own claims as given.
 
 **Reading** (src/sheet.stet, src/input.stet)
-- Each column that's used is in its file exactly once.
+- A file is accepted only if it has each column that's used exactly once.
 - Each row of a file becomes exactly one piece of equipment, line or report, with a name of its own.
   With `--skip-copies`, several rows may become one report.
 - A piece has the parent that its row names, a line has its row's equipment, and a report has its row's
@@ -104,13 +104,14 @@ These hold for every run that succeeds. They take the CSV, JSON and time librari
 - A line's place comes from its own row's latitude and longitude. Converting those is only tested.
 - With `--skip-copies`, every row's name, time and line are still in a report, no report is made up, and
   no two share a name. So a row that differs from the one that's kept is never skipped.
-- Two reports files with the same rows, in any order and however often each is repeated, give the same
-  reports, with `--skip-copies` or without, if both are accepted. That copies are accepted is only tested.
+- Reordering or repeating rows, or adding `--skip-copies`, never changes which reports are read.
+  That a file with copies is accepted under `--skip-copies` is only tested.
 
 **Grouping, without `--trace`** (`find` in src/outages.stet, against the definitions in src/rules.stet)
 - Every report is in exactly one outage or is isolated, and any order of the reports gives the same
   findings.
-- The outages are exactly those that steps 1 to 4 give, including which one an edge report joins.
+- The outages are exactly those that the [four steps of grouping](#how-reports-are-grouped) give, even
+  when a report lies between two of them.
 - The equipment that's named serves every line in the outage, and nothing nearer does. It's left
   unnamed only if nothing serves them all.
 - An outage starts at its first report, counts each line once, and has an area that covers them all.
@@ -121,12 +122,15 @@ These hold for every run that succeeds. They take the CSV, JSON and time librari
 - If all the reports are about fewer than `--min-lines` lines, there's no outage, however often those call.
 - Every outage has a report with a full crowd around it. Part of that crowd may be nearer to another
   outage, so the outage itself is only sure to have two lines.
-- Reports about different lines that are all neighbors of each other, and are enough for a crowd around
-  each, are in one outage, whatever else is reported.
-- If some reports have no neighbor among the rest, no outage has some of each.
+- A burst of calls is always in one outage, whatever else is reported. In a burst, the reports are all
+  neighbors of each other, and are about enough different lines to give each of them a crowd.
+- If a group of reports has no neighbor outside it, no outage mixes its reports with any others.
 - Adding subscribers who don't call never creates a crowd.
 
 **With `--trace`** (`find` in src/tracing.stet, and the three steps that it calls)
+
+It's proved that no report is lost and that each outage is described correctly. That tracing finds the
+right outages, and misses none, is only tested.
 - Every report is in exactly one outage or is isolated, and any order of the reports gives the same
   findings. One household alone is never an outage.
 - Each outage's equipment, start, count of lines and area are right for its final reports, and the lists
@@ -134,9 +138,10 @@ These hold for every run that succeeds. They take the CSV, JSON and time librari
 - A piece's count of subscribers is the number of lines that it serves.
 - The piece that step 1 picks is the farthest downstream that serves `--agree` percent of the lines, and
   it picks one whenever there is one.
-- Taking in follow-ups never changes an outage's start or its equipment, and it keeps its own reports.
-- Given the order of turns and each outage's span, every report and outage goes where taking turns
-  would put it. Working out that order and those spans is only tested.
+- Each outage that's left after step 3 has the start and equipment that it had before it took in
+  follow-ups, and all of its own reports.
+- In step 3, a follow-up goes to the first outage in turn that can take it. Only that choice is proved.
+  The order, times and equipment that it's based on, and acting on it, are only tested.
 
 **Printing** (src/output.stet, `run` in src/main.stet)
 - The command skips copies only when `--skip-copies` is given.
@@ -159,7 +164,7 @@ These hold for every run that succeeds. They take the CSV, JSON and time librari
   with the haversine formula.
 - Where an area is centered.
 - With `--trace`: which reports leave as strays and how they're grouped again, which small faults are
-  found, the order of turns, each outage's span and whether it has enough lines to take anything in.
+  found, and which follow-ups each outage ends up with.
 - The text's summary, its alignment and each outage's heading (number, start, area, equipment,
   subscribers and counts), and the names of the JSON's fields.
 
