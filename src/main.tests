@@ -699,3 +699,56 @@ test "the help gives --skip-copies" with scenarios {
     expect run_command("--help").stdout.contains("--skip-copies")
   })
 }
+
+const stray_quotes = "stray quotes, such as ditto marks, seem to join this row to a later one"
+
+test "two ditto marks can't hide the example's last report" with scenarios {
+  rows = example_reports.lines().map(row => match row.cut(',').0 {
+    "report" => "{row},note\n"
+    "R11" | "R12" => "{row},\"\n"
+    else => "{row},\n"
+  })
+
+  with_example(() => {
+    expect run_command(town, input: rows.join(""))
+      == refusal(1, "standard input:12: {stray_quotes}")
+  })
+}
+
+test "ditto marks are refused in a last column or a middle one, with either line ending"
+    with scenarios {
+  reports = "report,time,line,note\nR1,2027-01-08T09:02:00Z,L1,no sync\n"
+    + "R2,2027-01-08T09:06:00Z,L2,\"\nR3,2027-01-08T09:20:00Z,L3,\"\n"
+  lines = "line,street,latitude,longitude,equipment\r\n"
+    + "L1,Hill Road,50.7260,-3.5270,CAB-A\r\nL2,Mill Lane,50.7263,-3.5264,CAB-A\r\n"
+    + "L3,\",50.7271,-3.5251,CAB-A\r\nL4,\",50.7274,-3.5246,CAB-A\r\n"
+  with_hamlet(reports, () => {
+    expect run_command("{town} reports.csv") == refusal(1, "reports.csv:3: {stray_quotes}")
+
+    write_file("lines.csv", lines)
+    expect run_command(town, input: three_reports) == refusal(1, "lines.csv:4: {stray_quotes}")
+  })
+}
+
+test "other notes may have several lines, commas and quotes" with scenarios {
+  reports = "report,time,line,note\nR1,2027-01-08T09:02:00Z,L1,\"\nno sync, twice\n\"\n"
+    + "R2,2027-01-08T09:06:00Z,L2,\"no sync\nthanks,\"\nR3,2027-01-08T09:20:00Z,L3,\"\"\"\"\n"
+    + "R4,2027-01-08T09:25:00Z,L4,\", again,\"\n"
+  expected = """
+    4 reports: 4 in 1 outage, 0 isolated
+
+    Outage 1
+      Start      2027-01-08T09:02:00Z
+      Area       within 116 m of 50.7267, -3.52578
+      Equipment  CAB-A
+      4 reports about 4 lines
+        R1  2027-01-08T09:02:00Z  L1
+        R2  2027-01-08T09:06:00Z  L2
+        R3  2027-01-08T09:20:00Z  L3
+        R4  2027-01-08T09:25:00Z  L4
+
+    """
+  with_hamlet(reports, () => {
+    expect run_command("{town} reports.csv") == CommandResult { stdout: expected }
+  })
+}
