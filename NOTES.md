@@ -42,6 +42,8 @@ Rules 1 to 7 hold with or without `--trace`, and rules 1 to 9 with or without `-
   a report's copy under `--skip-copies`.
 - Headings are matched whatever their case. A file is refused if a column that's used is missing or is
   there twice, or if a row has more or fewer cells than the header.
+- The test for ditto marks covers headings too, and looks at a cell before its spaces are dropped. A lone
+  carriage return counts as a line break. It's reported before any other mistake in the row's cells.
 - In the text, a name's control characters and direction marks print as U+FFFD. The JSON keeps them.
 - In the text, a report's name that's wider than 40 columns prints in full, but out of line with the rest.
 - Each piece of equipment has at most one parent, so a ring or a second feed can't be described.

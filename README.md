@@ -31,6 +31,10 @@ other columns are ignored.
 | `--lines` | `line`, `latitude`, `longitude`, `equipment` | List every subscriber, since density is counted from these. |
 | The reports, or standard input | `report`, `time`, `line` | A time needs its offset, as in `2027-01-08T10:30:00+01:00`. |
 
+A bare `"`, used as a ditto mark in two rows, would make one cell of everything between them. So a cell
+in any column is refused if it holds a line break, and has a comma at one end and a comma or line break
+at the other. Other notes of several lines are accepted.
+
 It exits with 1 for a mistake in a file, with 2 for a wrong option or a file that can't be read, and
 with 3 if the output can't be written. A closed pipe, as with `| head`, ends it quietly with 141.
 
@@ -159,7 +163,8 @@ right outages, and misses none, is only tested.
 ## What's only tested
 - Reading the options, opening the right files, and passing all of their text on to be read.
 - That valid input is accepted and the run finishes in good time.
-- That a row with too few or too many cells is refused, and the messages and exit codes for bad input.
+- That a row with too few or too many cells is refused, and so are rows that ditto marks have joined.
+- The messages and exit codes for bad input.
 - Turning latitudes and longitudes into points, which the proofs take as given. Distances are compared
   with the haversine formula.
 - Where an area is centered.

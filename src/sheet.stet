@@ -62,6 +62,25 @@ pub spec fn Sheet.row(self) -> List<List<u8>> {
   pick(@reader.row.map(cell => cell.bytes), @positions)
 }
 
+const line_breaks = ascii_set("\r\n")
+
+// Two bare quotes are valid CSV for one cell, which runs from the end of a cell in one row to the
+// start of a cell in a later one.
+fn joins_rows(cell: [u8]) -> Bool {
+  [first, .., last] = cell else return false
+  if first == ',' and last == ',' { return cell.find_in(line_breaks) is not none }
+  (first == ',' and line_breaks.has(last)) or (line_breaks.has(first) and last == ',')
+}
+
+fn refuse_joined_rows(reader: csv.Reader) {
+  if reader.row.any(cell => joins_rows(cell)) {
+    fail Mistake {
+      line_number: reader.line,
+      message: "stray quotes, such as ditto marks, seem to join this row to a later one",
+    }
+  }
+}
+
 // Other headings may be repeated, but this one would be ambiguous.
 fn find_column(headings: [Text], column: Str, line_number: Int) -> Int {
   claim if succeeds {
@@ -87,6 +106,7 @@ pub fn Sheet.open(text: Str, columns: [Str]) -> Sheet {
   // `csv.named_reader` would refuse any repeated heading, even over columns that aren't used.
   var reader = csv.reader(text, ',')
   _ = reader.next() catch e { fail Mistake.of(e) }  // An empty file leaves the row empty.
+  refuse_joined_rows(reader)
   proof csv.table_splits_at_first_record(reader.row, without_mark(text), ',')
   headings = reader.row.map(name => name.trim().lower_ascii())
   positions = columns.map(column => find_column(headings, column, reader.line))
@@ -103,6 +123,7 @@ pub fn Sheet.next(edit self) -> Bool {
   claim if succeeds and not result { (old self).rows_left().is_empty() }
 
   has_row = @reader.next() catch e { fail Mistake.of(e) }
+  if has_row { refuse_joined_rows(@reader) }
   if has_row and @reader.row.size != @width {
     fail Mistake.of(csv.ParseError { line: @reader.line, kind: :wrong_cell_count })
   }
