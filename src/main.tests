@@ -289,7 +289,7 @@ const village_lines = """
   """
 
 // `calls` has each report's name, time of day and line, as in "R02 09:00:30 A2, R01 09:00 A1".
-fn expect_traced(calls: Str, options: Str, expected: Str) {
+fn expect_traced(calls: Str, options: Str, expected: Str, lines: Str = village_lines) {
   var reports = "report,time,line\n"
   for call in calls.split(',') {
     [name, clock, line] = call.words().list() else panic("a call has three parts")
@@ -298,7 +298,7 @@ fn expect_traced(calls: Str, options: Str, expected: Str) {
 
   with_example(() => {
     write_file("equipment.csv", village_equipment)
-    write_file("lines.csv", village_lines)
+    write_file("lines.csv", lines)
     write_file("reports.csv", reports)
     expect run_command("{town} reports.csv --trace {options}") == CommandResult { stdout: expected }
   })
@@ -751,4 +751,80 @@ test "other notes may have several lines, commas and quotes" with scenarios {
   with_hamlet(reports, () => {
     expect run_command("{town} reports.csv") == CommandResult { stdout: expected }
   })
+}
+
+test "a call from a line at 0, 0 doesn't stretch the example's first outage" with scenarios {
+  with_example(() => {
+    write_file("lines.csv", example_lines + "L11,0,0,POLE-1\n")
+    write_file("reports.csv", example_reports + "R13,2027-01-08T09:15:00Z,L11\n")
+    expect run_command("{town} reports.csv --trace").stdout.contains("within 116 m of 50.7267")
+    expect summary("--trace") == "13 reports: 8 in 2 outages, 5 isolated"
+  })
+}
+
+const cabinet_lines = """
+  line,latitude,longitude,equipment
+  L1,50.7260,-3.5270,CAB-A
+  L2,50.7263,-3.5264,CAB-A
+  L3,50.7271,-3.5251,CAB-A
+  L4,50.7274,-3.5246,CAB-A
+
+  """
+
+test "an outage takes in a follow-up from 99 km away, but not from 101" with scenarios {
+  lines =
+    cabinet_lines + "L5,0.0000,0.0000,CAB-A\nL6,51.6200,-3.5270,CAB-A\nL7,49.8200,-3.5270,CAB-A\n"
+  calls = "R1 09:02 L1, R2 09:06 L2, R3 09:20 L3, R4 09:30 L5, R5 09:40 L6, R6 09:50 L7"
+  expected = """
+    6 reports: 4 in 1 outage, 2 isolated
+
+    Outage 1
+      Start      2027-01-08T09:02:00Z
+      Area       within 74,517 m of 50.94985, -3.52637
+      Equipment  CAB-A
+      Serves     7 subscribers
+      4 reports about 4 lines
+        R1  2027-01-08T09:02:00Z  L1
+        R2  2027-01-08T09:06:00Z  L2
+        R3  2027-01-08T09:20:00Z  L3
+        R5  2027-01-08T09:40:00Z  L6
+
+    Isolated
+        R4  2027-01-08T09:30:00Z  L5
+        R6  2027-01-08T09:50:00Z  L7
+
+    """
+  expect_traced(calls, "", expected, lines)
+}
+
+test "an outage that's too far away to be taken in has its own turn" with scenarios {
+  lines = cabinet_lines + "Z1,0.0000,0.0000,CAB-A\nZ2,0.0000,0.0000,CAB-A\nZ3,0.0000,0.0000,CAB-A\n"
+  calls =
+    "R1 09:02 L1, R2 09:06 L2, R3 09:20 L3, R4 09:22 L4, R5 09:26 Z1, R6 09:27 Z2, R7 09:28 Z3"
+  expected = """
+    7 reports: 7 in 2 outages, 0 isolated
+
+    Outage 1
+      Start      2027-01-08T09:02:00Z
+      Area       within 116 m of 50.7267, -3.52578
+      Equipment  CAB-A
+      Serves     7 subscribers
+      4 reports about 4 lines
+        R1  2027-01-08T09:02:00Z  L1
+        R2  2027-01-08T09:06:00Z  L2
+        R3  2027-01-08T09:20:00Z  L3
+        R4  2027-01-08T09:22:00Z  L4
+
+    Outage 2
+      Start      2027-01-08T09:26:00Z
+      Area       within 0 m of 0, 0
+      Equipment  CAB-A
+      Serves     7 subscribers
+      3 reports about 3 lines
+        R5  2027-01-08T09:26:00Z  Z1
+        R6  2027-01-08T09:27:00Z  Z2
+        R7  2027-01-08T09:28:00Z  Z3
+
+    """
+  expect_traced(calls, "", expected, lines)
 }
