@@ -4,7 +4,7 @@ import json { Json }
 import random { Rng }
 import time { Timestamp }
 import ./geo { Degrees, Latitude, Longitude, Point, Position }
-import ./model { Incident, Town, Verdict, routes }
+import ./model { Home, Incident, Town, Verdict, routes }
 
 // `positions` has the place of each of the town's homes.
 pub data Export { town: Town, positions: List<Position> }
@@ -117,15 +117,24 @@ fn Export.entries(self, names: [Text]) -> List<Entry> {
   })
 }
 
+// Rounded up.
+fn meters_to_farthest(homes: [Home], center: Point) -> Int {
+  squared = homes.map(home => home.distance_squared(center)).max() else panic("there's a home")
+  var meters = squared.isqrt() / 100
+  while squared > (meters * 100).pow(2) { meters += 1 }
+
+  meters
+}
+
 // The model has no rule for an area's center, so it takes the printed one and works out the radius.
 fn Export.section(self, incident: Incident, printed: Area) -> Section {
   center = Position { latitude: printed.latitude, longitude: printed.longitude }.point()
   homes =
     @town.calls.filter(call => incident.calls.has(call.name)).map(call => @town.homes[call.home])
-  var radius_meters = 0
-  while homes.any(home => home.distance_squared(center) > (radius_meters * 100).pow(2)) {
-    radius_meters += 1
-  }
+  radius_meters = meters_to_farthest(homes, center)
+
+  // The center is among the homes, give or take its rounding.
+  expect homes.any(home => radius_meters <= meters_to_farthest(homes, home.point) + 1)
 
   Section {
     start: time_at(incident.start),
@@ -141,10 +150,7 @@ pub fn Export.expect_findings(self, printed: Document) {
   Verdict { incidents, isolated } = @town.expected()
   expect printed.isolated == @entries(isolated)
   expect printed.outages.size == incidents.size
-  for at, section in printed.outages {
-    expect section.area.radius_meters <= 760  // That's the whole town, from corner to corner.
-    expect section == @section(incidents[at], section.area)
-  }
+  for at, section in printed.outages { expect section == @section(incidents[at], section.area) }
 }
 
 fn rows(entries: [Entry]) -> List<Text> {
@@ -165,7 +171,7 @@ pub fn Document.lines(self) -> List<Text> {
       "",
       "Outage {at + 1}",
       "Start {section.start}",
-      "Area within {radius_meters} m of {center.join(", ")}",
+      "Area within {radius_meters.with_commas()} m of {center.join(", ")}",
       "Equipment {section.equipment else "(none serves every line)"}",
     ])
     if section.subscribers is some(some(count)) { lines.push("Serves {count} subscribers") }

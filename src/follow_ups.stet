@@ -3,6 +3,7 @@ import ./crowds { Percent, Window }
 import ./equipment { Equipment }
 import ./network { Network, Report }
 import ./outages { Findings, Outage, serves_all }
+import ./rules { squared_gap }
 
 part proofs/follow_ups
 
@@ -163,11 +164,22 @@ pub spec fn is_identified(network: Network, outage: Outage) -> Bool {
   outage.starts_at_first_report() and outage.names_nearest_piece(network) and outage.is_shared()
 }
 
-// The outage still has all of its reports, and the same start and equipment.
-pub spec fn is_extended(before: Outage, after: Outage) -> Bool {
+spec fn are_within_100_km(network: Network, a: Report, b: Report) -> Bool {
+  network.lines.get(a.line) is some(first)
+    and network.lines.get(b.line) is some(second)
+    and squared_gap(first.point, second.point) <= 10_000_000 * 10_000_000
+}
+
+// The outage still has all of its reports, and the same start and equipment. Any others are near
+// its own first report.
+pub spec fn is_extended(network: Network, before: Outage, after: Outage) -> Bool {
   after.start == before.start
     and after.piece == before.piece
-    and every report in before.reports { after.reports.has(report) }
+    and (every report in before.reports { after.reports.has(report) })
+    and before.reports.first() is some(first)
+    and every report in after.reports {
+      before.reports.has(report) or are_within_100_km(network, first, report)
+    }
 }
 
 // `reports` has the outage's own and those that it took in.
@@ -179,7 +191,7 @@ fn extended(network: Network, outage: Outage, reports: [Report]) -> Outage {
   }
 
   claim is_permutation(result.reports, reports)
-  claim result.is_sound(network) and is_extended(outage, result)
+  claim result.is_sound(network) and is_extended(network, outage, result)
 
   grown = Outage.of(network, reports.sorted())
   proof piece_is_kept(network, outage, grown)
@@ -201,9 +213,10 @@ pub fn take_in(
 
   claim every outage in result.outages { outage.is_sound(network) }
 
-  // Taking in follow-ups never changes an outage's start or its equipment.
+  // Taking in follow-ups never changes an outage's start or its equipment, and none of them is
+  // more than 100 km from its first report.
   claim every outage in result.outages {
-    any before in (old earlier).outages { is_extended(before, outage) }
+    any before in (old earlier).outages { is_extended(network, before, outage) }
   }
 
   in_turn = earlier.outages.sorted_by(outage => (-outage.line_count, outage.reports[0]))

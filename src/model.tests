@@ -63,11 +63,14 @@ pub fn Town.random(edit rng: Rng) -> Town {
   }
 }
 
-// Some homes are wired to far-off equipment, and the calls go on for longer.
+// Some homes are wired to far-off equipment, and the calls go on for longer. The town may be in up
+// to four districts, 50 km apart.
 pub fn Town.random_traced(edit rng: Rng) -> Town {
   var town = Town.random(edit rng)
+  districts = [1, 1, 3, 4][rng.below(4)]
   for edit home in town.homes {
     if rng.below(3) == 0 { home.route = routes[rng.below(routes.size)] }
+    home.point.z += rng.below(districts) * 5_000_000
   }
 
   shifts = 1 + rng.below(3)
@@ -164,6 +167,8 @@ fn Town.clusters_on(self, piece: Size, calls: [Call]) -> List<List<Call>> {
   town.clusters()
 }
 
+fn Town.are_within_100_km(self, a: Call, b: Call) -> Bool { @gap(a, b).0 <= 10_000_000.pow(2) }
+
 fn Town.with_follow_ups(self, clusters: [List<Call>], hold: Int) -> List<List<Call>> {
   var waiting = clusters.sorted_by(calls => (-count_homes(calls), calls[0].minute, calls[0].name))
   var isolated = @calls_outside(clusters), finished = List<List<Call>>()
@@ -173,11 +178,10 @@ fn Town.with_follow_ups(self, clusters: [List<Call>], hold: Int) -> List<List<Ca
     if @common_piece(own) is some(piece)
         and count_homes(own) * 100 >= @count_served(piece) * @percent {
       (start, end) = (own[0].minute, own[own.size - 1].minute + hold)
-      members += isolated.filter(call => start <= call.minute <= end and @serves(piece, call))
+      eligible = @calls.filter(call => @serves(piece, call) and @are_within_100_km(own[0], call))
+      members += isolated.filter(call => start <= call.minute <= end and eligible.has(call))
       members += waiting
-        .filter(
-          calls => start <= calls[0].minute <= end and calls.all(call => @serves(piece, call))
-        )
+        .filter(calls => start <= calls[0].minute <= end and calls.all(call => eligible.has(call)))
         .flatten()
     }
 

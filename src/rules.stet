@@ -12,7 +12,7 @@ pub spec fn Region.of(lines: [Line], reports: [Report], thresholds: Thresholds) 
 }
 
 // In square centimeters.
-spec fn squared_gap(a: Point, b: Point) -> Int {
+pub spec fn squared_gap(a: Point, b: Point) -> Int {
   (a.x - b.x) * (a.x - b.x) + (a.y - b.y) * (a.y - b.y) + (a.z - b.z) * (a.z - b.z)
 }
 
