@@ -17,7 +17,8 @@ Rules 1 to 7 hold with or without `--trace`, and rules 1 to 9 with or without `-
 6. Equipment is named only if it serves every line in the outage, and nothing nearer does.
 7. An outage starts at its first report, and its area covers every line in it.
 8. Without `--trace`, no report is moved after the grouping, and no count of subscribers is printed.
-9. Taking in follow-ups never changes an outage's start or its equipment.
+9. Taking in follow-ups never changes an outage's start or its equipment, and an outage never takes in one
+   that's more than 100 km from its own first report.
 10. With `--skip-copies`, repeating rows of a valid reports file never changes what's printed.
 11. On a file with no copies, `--skip-copies` changes nothing.
 12. Without `--skip-copies`, a report that's listed twice is refused.
@@ -51,6 +52,8 @@ Rules 1 to 7 hold with or without `--trace`, and rules 1 to 9 with or without `-
 With `--trace`:
 - Strays leave an outage once. What stays isn't measured against `--agree` again, and needs no crowd.
 - The strays of two outages are never grouped together in step 1, nor with reports that were already isolated.
+- The 100 km are measured from an outage's first report, by time and then name, before it takes anything
+  in. A follow-up at that same moment may be listed ahead of it. An outage's own lines may be farther away.
 - An outage that takes nothing has still had its turn, so no later one takes it in.
 - `--agree` and `--share` are met by exactly that percentage, and nothing is rounded.
 

@@ -83,8 +83,10 @@ however often they called. A piece *serves* the lines on it and on everything do
    runs from its start until `--hold` after its last report, including both ends. (That's written like
    `--window`, may be zero, and is 2h by default.) It takes in each isolated report in the span whose
    line its equipment serves. It also takes in the whole of each outage that's still waiting, starts in
-   the span and has only such lines. None of that lengthens the span. It takes nothing if it names no
-   equipment, or if its lines are fewer than `--share` percent of those that its equipment serves.
+   the span and has only such lines. Every line that it takes in has to be at most 100 km from the line of
+   its own first report, and what it can't take is left for later turns. None of that lengthens the span.
+   It takes nothing if it names no equipment, or if its lines are fewer than `--share` percent of those
+   that its equipment serves.
 
 Each outage is then described from its final reports. The text gains a row under `Equipment`, such as
 `Serves     1,024 subscribers`, and the JSON gains `subscribers`. If no equipment is named, the row is
@@ -94,7 +96,8 @@ left out and the field is null. `--agree` and `--hold` are refused without `--tr
 
 With a million lines and 140,000 reports, tracing added about a second, whether there were two outages
 or 40,000. The time also grows with how far the lines are below the top of the network: with a chain of
-10,000 pieces it added 3 seconds, and with one of 250,000 more than half a minute.
+10,000 pieces it added 3 seconds, and with one of 250,000 more than half a minute. With 20,000 outages
+at once on one piece, all over 100 km apart, it added 7 seconds.
 
 ## What's proved
 These hold for every run that succeeds. They take the CSV, JSON and time libraries' own claims as given.
@@ -143,7 +146,7 @@ right outages, and misses none, is only tested.
 - The piece that step 1 picks is the farthest downstream that serves `--agree` percent of the lines, and
   it picks one whenever there is one.
 - Each outage that's left after step 3 has the start and equipment that it had before it took in
-  follow-ups, and all of its own reports.
+  follow-ups, and all of its own reports. No follow-up is more than 100 km from its own first report.
 - In step 3, a follow-up goes to the first outage in turn that can take it. Only that choice is proved.
   The order, times and equipment that it's based on, and acting on it, are only tested.
 

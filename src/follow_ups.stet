@@ -1,16 +1,20 @@
 // The last step of tracing: an outage takes in the later calls about the equipment that it names.
 import ./crowds { Percent, Window }
 import ./equipment { Equipment }
+import ./geo { Meters, Point, are_within }
 import ./network { Network, Report }
-import ./outages { Findings, Outage, serves_all }
+import ./outages { Findings, Outage, is_in_order, serves_all }
 import ./rules { squared_gap }
 
 part proofs/follow_ups
+
+const reach: Meters = 100_000  // How far from an outage's first report a follow-up may be.
 
 // An outage or an isolated report. Cases are referred to by their turn, and the isolated come last.
 data Case {
   reports: List<Report>,
   start: Moment,
+  origin: Point,      // The place of its first report.
   piece: Size?,       // The nearest equipment that serves all of its lines.
   span_end: Moment?,  // This is none if it takes nothing in.
 }
@@ -21,59 +25,71 @@ fn Case.of_report(network: Network, report: Report) -> Case {
   Case {
     reports: [report],
     start: report.time,
+    origin: network.lines[report.line].point,
     piece: network.lines[report.line].piece,
     span_end: none,
   }
 }
 
-fn Case.of_outage(outage: Outage, subscribers: [Size], share: Percent, hold: Window) -> Case {
+fn Case.of_outage(
+  network: Network,
+  outage: Outage,
+  subscribers: [Size],
+  share: Percent,
+  hold: Window,
+) -> Case {
   Outage { reports, line_count, start, piece, .. } = outage
   is_large_enough =
     piece is some(named) and line_count * 100 * 100 >= subscribers[named] * share.units
   last = reports[reports.size - 1].time
-  Case { reports, start, piece, span_end: if is_large_enough { last + hold } else { none } }
+  origin = network.lines[reports[0].line].point
+  Case { reports, start, origin, piece, span_end: if is_large_enough { last + hold } else { none } }
 }
 
 fn Case.lasts_until(self, time: Moment) -> Bool { @span_end is some(end) and time <= end }
 
-// Whether the other case starts within this one's span, and has only lines that its piece serves.
-spec fn Case.covers(self, equipment: Equipment, other: Case) -> Bool {
+fn Case.reaches(self, network: Network, other: Case) -> Bool {
+  claim result == are_within_100_km(network, @origin, other.reports)
+
+  other.reports.all(report => are_within(@origin, network.lines[report.line].point, reach))
+}
+
+// Whether the other case starts within this one's span, and has only lines that its piece serves
+// and that are within reach.
+spec fn Case.covers(self, network: Network, other: Case) -> Bool {
   @span_end is some(end)
     and @start <= other.start <= end
     and @piece is some(upper)
     and other.piece is some(lower)
-    and equipment.serves(upper, lower)
+    and network.equipment.serves(upper, lower)
+    and are_within_100_km(network, @origin, other.reports)
 }
 
 // What taking turns gives this case: it goes to the first outage that covers it and wasn't taken in
 // itself, unless its own turn comes before that.
-spec fn is_settled(equipment: Equipment, cases: [Case], takers: [Size], turn: Int) -> Bool {
+spec fn is_settled(network: Network, cases: [Case], takers: [Size], turn: Int) -> Bool {
   taker = takers.get(turn) else return false
   takers.size == cases.size
     and taker <= turn
     and takers[taker] == taker
-    and (taker == turn or cases[taker].covers(equipment, cases[turn]))
+    and (taker == turn or cases[taker].covers(network, cases[turn]))
     and every other in 0..taker {
-      takers[other] != other or not cases[other].covers(equipment, cases[turn])
+      takers[other] != other or not cases[other].covers(network, cases[turn])
     }
 }
 
-// The first in turn of the outages whose spans are open on a case's piece or upstream of it, or
-// the case itself if that's sooner. `open` lists them by piece, and loses those that have ended.
-fn first_open(
-  equipment: Equipment,
-  cases: [Case],
-  edit open: List<List<Size>>,
-  turn: Size,
-) -> Size {
-  proved require turn < cases.size and are_open(equipment, cases, open, cases[turn].start)
+// The first in turn of the outages that reach a case and whose spans are open on its piece or
+// upstream of it, or the case itself if that's sooner. `open` lists the outages by piece, and loses
+// those that have ended.
+fn first_open(network: Network, cases: [Case], edit open: List<List<Size>>, turn: Size) -> Size {
+  proved require turn < cases.size and are_open(network, cases, open, cases[turn].start)
   claim drops_only_ended(cases, old open, open, cases[turn].start)
   claim result == turn
     or (result < turn
       and is_listed(cases, old open, result)
-      and cases[result].covers(equipment, cases[turn]))
+      and cases[result].covers(network, cases[turn]))
   claim every other in 0..result {
-    if is_listed(cases, old open, other) { not cases[other].covers(equipment, cases[turn]) }
+    if is_listed(cases, old open, other) { not cases[other].covers(network, cases[turn]) }
   }
 
   var first = turn, next = cases[turn].piece
@@ -81,19 +97,22 @@ fn first_open(
     invariant drops_only_ended(cases, old open, open, cases[turn].start)
     invariant if next is some(at) {
       cases[turn].piece is some(own) and every upper: Int {
-        if equipment.serves(upper, at) { equipment.serves(upper, own) }
+        if network.equipment.serves(upper, at) { network.equipment.serves(upper, own) }
       }
     }
 
     invariant every other in 0..first {
-      if is_listed(cases, old open, other) and cases[other].covers(equipment, cases[turn]) {
-        next is some(at) and cases[other].piece is some(upper) and equipment.serves(upper, at)
+      if is_listed(cases, old open, other) and cases[other].covers(network, cases[turn]) {
+        next is some(at)
+          and cases[other].piece is some(upper)
+          and network.equipment.serves(upper, at)
       }
     }
 
     open[piece].retain(other => cases[other].lasts_until(cases[turn].start))
-    first = min(first, open[piece].min() else turn)
-    next = equipment.pieces[piece].parent
+    reaching = open[piece].filter(other => cases[other].reaches(network, cases[turn]))
+    first = min(first, reaching.min() else turn)
+    next = network.equipment.pieces[piece].parent
   }
 
   first
@@ -104,12 +123,12 @@ fn first_open(
 // Giving each outage its turn would have it search all that happened in its span, which is slow in
 // a storm. But only an outage that starts no later can take a case in. So this goes in order of
 // time, and gives each case to the outage that would have reached it first.
-fn find_takers(equipment: Equipment, cases: [Case]) -> List<Size> {
+fn find_takers(network: Network, cases: [Case]) -> List<Size> {
   claim result.size == cases.size
-  claim every turn in 0..cases.size { is_settled(equipment, cases, result, turn) }
+  claim every turn in 0..cases.size { is_settled(network, cases, result, turn) }
 
   var takers = List.filled_by(cases.size, turn => Size(turn))
-  var open = List.filled(equipment.pieces.size, List<Size>())
+  var open = List.filled(network.equipment.pieces.size, List<Size>())
   by_time = takers.sorted_by(turn => (cases[turn].start, turn))
   for done, turn in by_time {
     invariant every piece, turns in open {
@@ -122,7 +141,7 @@ fn find_takers(equipment: Equipment, cases: [Case]) -> List<Size> {
     }
 
     invariant every other in 0..cases.size {
-      if is_done(cases, by_time, done, other) { is_settled(equipment, cases, takers, other) }
+      if is_done(cases, by_time, done, other) { is_settled(network, cases, takers, other) }
     }
 
     invariant every other in 0..cases.size {
@@ -136,7 +155,7 @@ fn find_takers(equipment: Equipment, cases: [Case]) -> List<Size> {
     }
 
     proof one_more_is_done(cases, by_time, done)
-    takers[turn] = first_open(equipment, cases, edit open, turn)
+    takers[turn] = first_open(network, cases, edit open, turn)
     if takers[turn] == turn and cases[turn].piece is some(piece) { open[piece].push(turn) }
   }
 
@@ -157,17 +176,32 @@ fn gather(cases: [Case], takers: [Size]) -> List<List<Report>> {
   groups
 }
 
-// Its start and its equipment are right, and it has more than one line.
+// Its start and its equipment are right, it has more than one line, and its reports are in order.
 pub spec fn is_identified(network: Network, outage: Outage) -> Bool {
   opaque
 
-  outage.starts_at_first_report() and outage.names_nearest_piece(network) and outage.is_shared()
+  outage.starts_at_first_report()
+    and outage.names_nearest_piece(network)
+    and outage.is_shared()
+    and is_in_order(outage.reports)
 }
 
-spec fn are_within_100_km(network: Network, a: Report, b: Report) -> Bool {
-  network.lines.get(a.line) is some(first)
-    and network.lines.get(b.line) is some(second)
-    and squared_gap(first.point, second.point) <= 10_000_000 * 10_000_000
+spec fn is_within_100_km(network: Network, origin: Point, report: Report) -> Bool {
+  opaque
+
+  network.lines.get(report.line) is some(line)
+    and squared_gap(origin, line.point) <= 10_000_000 * 10_000_000
+}
+
+spec fn are_within_100_km(network: Network, origin: Point, reports: [Report]) -> Bool {
+  opaque
+
+  every report in reports { is_within_100_km(network, origin, report) }
+}
+
+// The place of the first of these reports.
+spec fn origin_of(network: Network, reports: [Report]) -> Point? {
+  network.lines.get((try reports.first()).line)?.point
 }
 
 // The outage still has all of its reports, and the same start and equipment. Any others are near
@@ -176,9 +210,9 @@ pub spec fn is_extended(network: Network, before: Outage, after: Outage) -> Bool
   after.start == before.start
     and after.piece == before.piece
     and (every report in before.reports { after.reports.has(report) })
-    and before.reports.first() is some(first)
+    and origin_of(network, before.reports) is some(origin)
     and every report in after.reports {
-      before.reports.has(report) or are_within_100_km(network, first, report)
+      before.reports.has(report) or is_within_100_km(network, origin, report)
     }
 }
 
@@ -186,10 +220,7 @@ pub spec fn is_extended(network: Network, before: Outage, after: Outage) -> Bool
 fn extended(network: Network, outage: Outage, reports: [Report]) -> Outage {
   proved require is_identified(network, outage),
     every report in outage.reports { reports.has(report) }
-  proved require every report in reports {
-    outage.reports.has(report) or is_follow_up(network, outage.start, outage.piece, report)
-  }
-
+  proved require every report in reports { is_own_or_follow_up(network, outage, report) }
   claim is_permutation(result.reports, reports)
   claim result.is_sound(network) and is_extended(network, outage, result)
 
@@ -220,13 +251,13 @@ pub fn take_in(
   }
 
   in_turn = earlier.outages.sorted_by(outage => (-outage.line_count, outage.reports[0]))
-  shared = in_turn.map(outage => Case.of_outage(outage, subscribers, share, hold))
+  shared = in_turn.map(outage => Case.of_outage(network, outage, subscribers, share, hold))
   lone = earlier.isolated.map(report => Case.of_report(network, report))
   proof cases_list_every_report(old earlier, in_turn, shared, lone)
   cases = shared + lone
   prove every outage in in_turn { is_identified(network, outage) }
 
-  takers = find_takers(network.equipment, cases)
+  takers = find_takers(network, cases)
   groups = gather(cases, takers)
 
   var findings = Findings { outages: [], isolated: [] }

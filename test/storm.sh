@@ -44,3 +44,13 @@ expect_summary '140,000 reports: 0 in 0 outages, 140,000 isolated' --min-lines 7
 sed -E '2,$s/[^,]*$/EXCHANGE/' lines.csv > flat.csv
 mv flat.csv lines.csv
 expect_summary '140,000 reports: 140,000 in 1 outage, 0 isolated' --share 0
+
+# With the hamlets over 100 km apart, all 20,000 outages are open on the exchange at once, and each
+# takes in only its own follow-up.
+awk -F, -v OFS=, 'NR > 1 {
+  hamlet = int((NR - 2) / 50)
+  $2 = int(hamlet / 200) - 50
+  $3 = (hamlet % 200) * 1.7 - 170
+} 1' lines.csv > scattered.csv
+mv scattered.csv lines.csv
+expect_summary '140,000 reports: 140,000 in 20,000 outages, 0 isolated' --share 0

@@ -10,8 +10,8 @@ spec fn is_listed(cases: [Case], open: [List<Size>], turn: Int) -> Bool {
 }
 
 // Each piece lists only cases that name it and have started.
-spec fn are_open(equipment: Equipment, cases: [Case], open: [List<Size>], now: Moment) -> Bool {
-  open.size == equipment.pieces.size and every piece, turns in open {
+spec fn are_open(network: Network, cases: [Case], open: [List<Size>], now: Moment) -> Bool {
+  open.size == network.equipment.pieces.size and every piece, turns in open {
     every turn in turns {
       turn < cases.size and cases[turn].piece == piece and cases[turn].start <= now
     }
@@ -76,16 +76,31 @@ spec fn are_gathered(cases: [Case], takers: [Size], groups: [List<Report>], done
     }
 }
 
-spec fn is_follow_up(network: Network, start: Moment, piece: Size?, report: Report) -> Bool {
+spec fn is_follow_up(
+  network: Network,
+  start: Moment,
+  origin: Point?,
+  piece: Size?,
+  report: Report,
+) -> Bool {
   report.time >= start
     and piece is some(named)
     and network.lines.get(report.line) is some(line)
     and network.equipment.serves(named, line.piece)
+    and origin is some(point)
+    and is_within_100_km(network, point, report)
 }
 
-// None of the case's reports is before its start, and its piece serves them all.
+spec fn is_own_or_follow_up(network: Network, outage: Outage, report: Report) -> Bool {
+  origin = origin_of(network, outage.reports)
+  outage.reports.has(report) or is_follow_up(network, outage.start, origin, outage.piece, report)
+}
+
+// None of the case's reports is before its start, its origin is right, and its piece serves them
+// all.
 spec fn Case.fits(self, network: Network) -> Bool {
   (every report in @reports { report.time >= @start })
+    and origin_of(network, @reports) == @origin
     and if @piece is some(named) { serves_all(network, named, @reports) }
 }
 
@@ -101,9 +116,9 @@ proof fn serving_is_transitive(equipment: Equipment, upper: Int, middle: Int, lo
 }
 
 proof fn covered_reports_follow_up(network: Network, taker: Case, taken: Case) {
-  require taken.fits(network), taker.covers(network.equipment, taken)
+  require taken.fits(network), taker.covers(network, taken)
   claim every report in taken.reports {
-    is_follow_up(network, taker.start, taker.piece, report)
+    is_follow_up(network, taker.start, taker.origin, taker.piece, report)
   } by {
     if taker.piece is some(upper) and taken.piece is some(middle) {
       serving_is_transitive(network.equipment, upper, middle, network.lines[report.line].piece)
@@ -120,18 +135,18 @@ proof fn group_fits_its_taker(
 ) {
   require are_gathered(cases, takers, groups, cases.size), taker < cases.size
   require every turn in 0..cases.size {
-    cases[turn].fits(network) and is_settled(network.equipment, cases, takers, turn)
+    cases[turn].fits(network) and is_settled(network, cases, takers, turn)
   }
 
   claim every report in groups[taker] {
     cases[taker].reports.has(report)
-      or is_follow_up(network, cases[taker].start, cases[taker].piece, report)
+      or is_follow_up(network, cases[taker].start, cases[taker].origin, cases[taker].piece, report)
   }
 
   prove every turn in 0..cases.size {
     if takers[turn] == taker and turn != taker {
       every report in cases[turn].reports {
-        is_follow_up(network, cases[taker].start, cases[taker].piece, report)
+        is_follow_up(network, cases[taker].start, cases[taker].origin, cases[taker].piece, report)
       }
     }
   } by {
@@ -163,9 +178,6 @@ proof fn cases_list_every_report(
 proof fn piece_is_kept(network: Network, before: Outage, after: Outage) {
   require is_identified(network, before), after.names_nearest_piece(network)
   require every report in before.reports { after.reports.has(report) }
-  require every report in after.reports {
-    before.reports.has(report) or is_follow_up(network, before.start, before.piece, report)
-  }
-
+  require every report in after.reports { is_own_or_follow_up(network, before, report) }
   claim after.piece == before.piece
 }
