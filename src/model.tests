@@ -142,19 +142,31 @@ fn Town.calls_outside(self, clusters: [List<Call>]) -> List<Call> {
   @calls.filter(call => not clusters.any(cluster => cluster.has(call)))
 }
 
+// The parts that have two homes or more, when the calls are cut at each long silence.
+fn Town.cut_at_silences(self, calls: [Call], hold: Int) -> List<List<Call>> {
+  var parts: List<List<Call>> = [[calls[0]]]
+  for at in 1..calls.size {
+    silence = calls[at].minute - calls[at - 1].minute
+    if silence > @window and silence > hold { parts.push([]) }
+    parts[parts.size - 1].push(calls[at])
+  }
+
+  parts.filter(part => count_homes(part) >= 2)
+}
+
 // What's left of a cluster when its strays leave, and the clusters that they form.
-fn Town.without_strays(self, cluster: List<Call>, agree: Int) -> List<List<Call>> {
+fn Town.without_strays(self, cluster: List<Call>, trace: Trace) -> List<List<Call>> {
   agreed = routes.filter(route => {
     served = cluster.filter(call => @serves(route[0], call))
-    count_homes(served) * 100 >= count_homes(cluster) * agree
+    count_homes(served) * 100 >= count_homes(cluster) * trace.agree
   })
 
   longest = agreed.max_by(route => route.size) else return [cluster]
   piece = longest[0]
   strays = cluster.filter(call => not @serves(piece, call))
   formed = Town { ..self, calls: strays }.clusters()
-  [cluster.filter(call => @serves(piece, call))]
-    + formed.flat_map(calls => @without_strays(calls, agree))
+  @cut_at_silences(cluster.filter(call => @serves(piece, call)), trace.hold)
+    + formed.flat_map(calls => @without_strays(calls, trace))
 }
 
 // The clusters that these calls would form if the homes directly on a piece were the only ones.
@@ -194,7 +206,7 @@ fn Town.with_follow_ups(self, clusters: [List<Call>], hold: Int) -> List<List<Ca
 }
 
 fn Town.traced_clusters(self, trace: Trace) -> List<List<Call>> {
-  large = @clusters().flat_map(cluster => @without_strays(cluster, trace.agree))
+  large = @clusters().flat_map(cluster => @without_strays(cluster, trace))
   small = routes.flat_map(route => @clusters_on(route[0], @calls_outside(large)))
   @with_follow_ups(large + small, trace.hold)
 }
@@ -274,6 +286,27 @@ test "the traced findings match the model's, in any order" (seed: u64) {
   findings = town.findings(edit rng)
   expect Verdict.of(findings) == town.expected()
   expect town.findings(edit rng) == findings
+}
+
+test "calls that go on all day leave no long silence in a traced outage" (seed: u64) {
+  var rng = random.new(seed)
+  var town = Town.random_traced(edit rng)
+
+  // Every home is near every other, so calls about any equipment can link two faults.
+  town.radius = 200_000
+  town.percent = 0
+  for edit call in town.calls { call.minute = rng.below(town.calls.size) * 10 }
+  town.calls.sort_by(call => (call.minute, call.name))
+
+  findings = town.findings(edit rng)
+  limit = 1m * max(town.window, town.trace?.hold else panic("it's traced"))
+  for outage in findings.outages {
+    for at in 1..outage.reports.size {
+      expect outage.reports[at].time - outage.reports[at - 1].time <= limit
+    }
+  }
+
+  expect Verdict.of(findings) == town.expected()
 }
 
 test "a second call at the same time from every caller changes no outage" (seed: u64) {

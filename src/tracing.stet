@@ -3,6 +3,7 @@ import ./crowds { Neighborhoods, Thresholds, Window }
 import ./follow_ups
 import ./network { Network, Report }
 import ./outages { Findings, Outage }
+import ./silences { is_unbroken }
 import ./small_faults
 import ./strays { Agreement }
 
@@ -21,6 +22,11 @@ pub fn find(
 
   // Each outage has the right equipment, start, count of lines and area, and more than one line.
   claim every outage in result.outages { outage.is_accurate(network) and outage.is_shared() }
+
+  // No outage has a silence that's longer than both the window and the hold.
+  claim every outage in result.outages {
+    is_unbroken(outage.reports, max(thresholds.window, tracing.hold))
+  }
 
   // Outages are listed by their start, and reports by time and then name.
   claim result.are_in_order()
