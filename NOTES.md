@@ -7,7 +7,7 @@
   that doesn't depend on the order, such as the earliest time or a column that says which row is newer.
 
 ## Rules that must always hold
-Rules 1 to 7 hold with or without `--trace`, and rules 1 to 9 with or without `--skip-copies`.
+Rules 1 to 7 hold with or without `--trace`, and all but 10 to 12 with or without `--skip-copies`.
 1. Every report is in exactly one outage, or is marked isolated.
 2. The order in which the reports arrive never changes the answer.
 3. Repeat calls about one line count once toward a crowd, and one household alone is never an outage.
@@ -22,6 +22,8 @@ Rules 1 to 7 hold with or without `--trace`, and rules 1 to 9 with or without `-
 10. With `--skip-copies`, repeating rows of a valid reports file never changes what's printed.
 11. On a file with no copies, `--skip-copies` changes nothing.
 12. Without `--skip-copies`, a report that's listed twice is refused.
+13. No outage has a silence between its reports that's longer than both `--window` and `--hold`.
+    Without `--trace`, none is longer than `--window`.
 
 ## Other rules
 - A report that's equally near two clusters joins the one nearer in time, then the one with the earlier
@@ -29,7 +31,7 @@ Rules 1 to 7 hold with or without `--trace`, and rules 1 to 9 with or without `-
 - A repeat call shows that its line is still down, so it may link crowds. If one cabinet fails at 9:00 and
   the next at 10:30, repeats at 9:30 and 10:00 can make them one outage.
 - An outage may have fewer lines than `--min-lines`, and as few as two. Part of its crowd may be nearer to
-  another outage, or may leave as strays.
+  another outage, leave as strays, or be cut off by a silence.
 - Without `--trace`, an unrelated call from next to an outage joins it. A piece farther up is then named,
   or none, and the start may be too early.
 - The radius and the window include their ends.
@@ -51,6 +53,8 @@ Rules 1 to 7 hold with or without `--trace`, and rules 1 to 9 with or without `-
 
 With `--trace`:
 - Strays leave an outage once. What stays isn't measured against `--agree` again, and needs no crowd.
+  Nor do the parts that it's cut into, and each of those names the nearest equipment of its own lines.
+- A part about one line isn't grouped with the strays. Steps 2 and 3 treat it like any isolated report.
 - The strays of two outages are never grouped together in step 1, nor with reports that were already isolated.
 - The 100 km are measured from an outage's first report, by time and then name, before it takes anything
   in. A follow-up at that same moment may be listed ahead of it. An outage's own lines may be farther away.

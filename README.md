@@ -76,7 +76,9 @@ however often they called. A piece *serves* the lines on it and on everything do
    percent of the lines (a whole number from 51 to 100; 80 by default). Reports about lines that the
    piece doesn't serve leave. If there's no such piece, none do. One outage's strays are grouped again
    among themselves, with all subscribers counting toward density, and this step applies to any outage
-   that they form. The rest are isolated.
+   that they form. The rest are isolated. What stays is cut wherever the time from one report to the next
+   is longer than both `--window` and `--hold`. Each part about two or more lines is an outage, and a part
+   about one line is isolated.
 2. **Small faults.** For each piece, the isolated reports about lines directly on it are grouped again,
    as though those lines were the only subscribers.
 3. **Follow-ups.** The outages take turns: most lines first, and then by first report. An outage's *span*
@@ -123,6 +125,7 @@ These hold for every run that succeeds. They take the CSV, JSON and time librari
   unnamed only if nothing serves them all.
 - An outage starts at its first report, counts each line once, and has an area that covers them all.
   With the same center, a radius of a meter less wouldn't.
+- No outage has a silence between its reports that's longer than `--window`.
 - Outages are listed by their start, and reports by time and then name.
 
 **What can't go wrong, without `--trace`** (src/harms.stet)
@@ -142,6 +145,7 @@ right outages, and misses none, is only tested.
   findings. One household alone is never an outage.
 - Each outage's equipment, start, count of lines and area are right for its final reports, and the lists
   are in order, all as under Grouping.
+- No outage has a silence between its reports that's longer than both `--window` and `--hold`.
 - A piece's count of subscribers is the number of lines that it serves.
 - The piece that step 1 picks is the farthest downstream that serves `--agree` percent of the lines, and
   it picks one whenever there is one.
@@ -171,8 +175,8 @@ right outages, and misses none, is only tested.
 - Turning latitudes and longitudes into points, which the proofs take as given. Distances are compared
   with the haversine formula.
 - Where an area is centered.
-- With `--trace`: which reports leave as strays and how they're grouped again, which small faults are
-  found, and which follow-ups each outage ends up with.
+- With `--trace`: which reports leave as strays and how they're grouped again, that what stays is cut only
+  at long silences, which small faults are found, and which follow-ups each outage ends up with.
 - The text's summary, its alignment and each outage's heading (number, start, area, equipment,
   subscribers and counts), and the names of the JSON's fields.
 

@@ -3,6 +3,7 @@
 import ./crowds { Neighborhoods }
 import ./network { Report }
 import ./rules { Region }
+import ./silences { has_unbroken_labels, is_bridged }
 
 part proofs/dbscan
 
@@ -186,9 +187,13 @@ pub fn cluster(nearby: Neighborhoods) -> List<Label?> {
     }
   }
 
+  // No cluster has a silence that's longer than the window.
+  claim has_unbroken_labels(nearby.reports, result, nearby.thresholds.window)
+
   is_core = List.filled_by(nearby.reports.size, at => nearby.has_crowd(at))
   labels = label_cores(nearby, is_core)
   clusters = List.filled_by(labels.size, at => labels[try anchor(nearby, is_core, at)])
   proof anchors_decide_clusters(nearby, labels, clusters)
+  proof clusters_are_unbroken(nearby, clusters)
   clusters
 }

@@ -1,10 +1,11 @@
 // The last step of tracing: an outage takes in the later calls about the equipment that it names.
-import ./crowds { Percent, Window }
+import ./crowds { Percent, Thresholds, Window }
 import ./equipment { Equipment }
 import ./geo { Meters, Point, are_within }
 import ./network { Network, Report }
 import ./outages { Findings, Outage, is_in_order, serves_all }
 import ./rules { squared_gap }
+import ./silences { is_silent_after, is_unbroken }
 
 part proofs/follow_ups
 
@@ -21,6 +22,7 @@ data Case {
 
 fn Case.of_report(network: Network, report: Report) -> Case {
   claim result.fits(network) and result.reports == [report]
+  claim every limit: Window { result.is_timely(limit) }
 
   Case {
     reports: [report],
@@ -38,6 +40,12 @@ fn Case.of_outage(
   share: Percent,
   hold: Window,
 ) -> Case {
+  claim every limit: Window {
+    if hold <= limit and is_identified(network, outage) and is_unbroken(outage.reports, limit) {
+      result.is_timely(limit)
+    }
+  }
+
   Outage { reports, line_count, start, piece, .. } = outage
   is_large_enough =
     piece is some(named) and line_count * 100 * 100 >= subscribers[named] * share.units
@@ -222,6 +230,10 @@ fn extended(network: Network, outage: Outage, reports: [Report]) -> Outage {
     every report in outage.reports { reports.has(report) }
   proved require every report in reports { is_own_or_follow_up(network, outage, report) }
   claim is_permutation(result.reports, reports)
+  claim every limit: Window {
+    if is_unbroken(reports, limit) { is_unbroken(result.reports, limit) }
+  }
+
   claim result.is_sound(network) and is_extended(network, outage, result)
 
   grown = Outage.of(network, reports.sorted())
@@ -234,15 +246,18 @@ pub fn take_in(
   network: Network,
   take earlier: Findings,
   subscribers: [Size],
-  share: Percent,
+  thresholds: Thresholds,
   hold: Window,
 ) -> Findings {
+  spec max_silence = max(thresholds.window, hold)
   proved require every outage in earlier.outages { is_identified(network, outage) }
+  proved require every outage in earlier.outages { is_unbroken(outage.reports, max_silence) }
   claim every report: Report {
     result.times_listed(report) == (old earlier).times_listed(report)
   }
 
   claim every outage in result.outages { outage.is_sound(network) }
+  claim every outage in result.outages { is_unbroken(outage.reports, max_silence) }
 
   // Taking in follow-ups never changes an outage's start or its equipment, and none of them is
   // more than 100 km from its first report.
@@ -251,11 +266,15 @@ pub fn take_in(
   }
 
   in_turn = earlier.outages.sorted_by(outage => (-outage.line_count, outage.reports[0]))
-  shared = in_turn.map(outage => Case.of_outage(network, outage, subscribers, share, hold))
+  shared =
+    in_turn.map(outage => Case.of_outage(network, outage, subscribers, thresholds.share, hold))
   lone = earlier.isolated.map(report => Case.of_report(network, report))
   proof cases_list_every_report(old earlier, in_turn, shared, lone)
   cases = shared + lone
   prove every outage in in_turn { is_identified(network, outage) }
+
+  prove every outage in in_turn { is_unbroken(outage.reports, max_silence) }
+  prove every case in cases { case.is_timely(max_silence) }
 
   takers = find_takers(network, cases)
   groups = gather(cases, takers)
@@ -267,11 +286,13 @@ pub fn take_in(
     }
 
     invariant every outage in findings.outages { outage.is_sound(network) }
+    invariant every outage in findings.outages { is_unbroken(outage.reports, max_silence) }
 
     if turn >= in_turn.size {
       findings.isolated.extend(reports)
     } else if takers[turn] == turn {
       proof group_fits_its_taker(network, cases, takers, groups, turn)
+      proof group_is_unbroken(network, cases, takers, groups, turn, max_silence)
       findings.outages.push(extended(network, in_turn[turn], reports))
     }
   }

@@ -4,6 +4,7 @@ import ./dbscan { Label }
 import ./geo { Circle }
 import ./network { Network, Report }
 import ./rules { Region }
+import ./silences { has_unbroken_labels, is_bridged, is_silent_after, is_unbroken }
 
 part proofs/outages
 
@@ -265,6 +266,7 @@ pub fn Findings.of(network: Network, nearby: Neighborhoods) -> Findings {
 
   claim every outage in result.outages { outage.is_accurate(network) and outage.is_shared() }
   claim every outage in result.outages { is_cluster(nearby.region(), outage.reports) }
+  claim every outage in result.outages { is_unbroken(outage.reports, nearby.thresholds.window) }
   claim every report in result.isolated { is_alone(nearby.region(), report) }
   claim result.are_in_order()
   claim result.subscribers is none
@@ -276,6 +278,7 @@ pub fn Findings.of(network: Network, nearby: Neighborhoods) -> Findings {
     label_is_cluster(nearby.region(), labels, label, labeled(nearby.reports, labels, label))
   }
 
+  proof labeled_is_unbroken(nearby.reports, labels, nearby.thresholds.window)
   Findings.of_labels(network, nearby.reports, labels)
 }
 
@@ -290,6 +293,9 @@ pub fn find(network: Network, reports: [Report], thresholds: Thresholds) -> Find
 
   // One household alone is never an outage.
   claim every outage in result.outages { outage.is_shared() }
+
+  // No outage has a silence that's longer than the window.
+  claim every outage in result.outages { is_unbroken(outage.reports, thresholds.window) }
 
   // Each outage is exactly one of the clusters that the thresholds give.
   spec region = Region.of(network.lines, reports, thresholds)

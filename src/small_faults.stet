@@ -4,6 +4,7 @@ import ./crowds { Neighborhoods, Thresholds }
 import ./dbscan
 import ./network { Network, Report }
 import ./outages { Findings, is_in_order }
+import ./silences { is_unbroken }
 
 // Groups the reports as though `lines` were the only subscribers. Both lists are in order.
 fn group_among(
@@ -15,6 +16,7 @@ fn group_among(
   proved require is_in_order(reports)
   claim every report: Report { result.times_listed(report) == reports.count_of(report) }
   claim every outage in result.outages { outage.is_sound(network) }
+  claim every outage in result.outages { is_unbroken(outage.reports, thresholds.window) }
 
   // Numbering the lines again keeps the reports' order, so the labels fit the originals too.
   renumbered = reports.map(report => Report {
@@ -23,7 +25,11 @@ fn group_among(
   })
 
   nearby = Neighborhoods.new(lines.map(line => network.lines[line]), renumbered, thresholds)
-  Findings.of_labels(network, reports, dbscan.cluster(nearby))
+  labels = dbscan.cluster(nearby)
+  proof sorting_keeps_times(renumbered)
+  proof silences.only_times_matter(nearby.reports, reports, labels, thresholds.window)
+  proof outages.labeled_is_unbroken(reports, labels, thresholds.window)
+  Findings.of_labels(network, reports, labels)
 }
 
 // The reports about the lines that are directly on each piece.
@@ -57,6 +63,9 @@ pub fn find(network: Network, take earlier: Findings, thresholds: Thresholds) ->
   }
 
   claim every outage in result.outages { outage.is_sound(network) }
+  claim every outage in result.outages {
+    (old earlier).outages.has(outage) or is_unbroken(outage.reports, thresholds.window)
+  }
 
   lines_on = List
     .filled_by(network.lines.size, line => Size(line))
@@ -77,4 +86,17 @@ pub fn find(network: Network, take earlier: Findings, thresholds: Thresholds) ->
   }
 
   findings
+}
+
+proof fn sorting_keeps_times(reports: [Report]) {
+  require every j in 0..reports.size {
+    every i in 0..j { reports[i].time <= reports[j].time }
+  }
+
+  claim every at, report in reports.sorted() { report.time == reports[at].time }
+
+  before = reports.map(report => report.time.micros())
+  after = reports.sorted().map(report => report.time.micros())
+  prove is_permutation(before, after)
+  permutation_sorted(before, after, (a, b) => a < b)
 }

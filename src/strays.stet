@@ -1,7 +1,9 @@
-// The first step of tracing: an outage loses the reports that don't share most of its equipment.
+// The first step of tracing: an outage loses the reports that don't share most of its equipment,
+// and comes apart wherever that leaves a long silence.
 import ./crowds { Neighborhoods }
 import ./network { Network, Report }
 import ./outages { Findings, Outage, is_in_order, is_reported }
+import ./silences { is_unbroken }
 
 // A percentage of an outage's lines. It's over half, so that two branches can't both reach it.
 pub type Agreement = Int where 51 <= it <= 100
@@ -70,25 +72,36 @@ fn split(network: Network, outage: Outage, agree: Agreement) -> (List<Report>, L
 }
 
 // Groups the reports, and then each outage's strays among themselves, until no outage has any.
-pub fn separate(network: Network, nearby: Neighborhoods, agree: Agreement) -> Findings {
+pub fn separate(
+  network: Network,
+  nearby: Neighborhoods,
+  agree: Agreement,
+  max_silence: Duration,
+) -> Findings {
   claim every report: Report {
     result.times_listed(report) == nearby.reports.count_of(report)
   }
 
   claim every outage in result.outages { outage.is_sound(network) }
+  claim every outage in result.outages { is_unbroken(outage.reports, max_silence) }
 
   Findings { outages: grouped, isolated, .. } = Findings.of(network, nearby)
   var pending = grouped, findings = Findings { outages: [], isolated }
   while pending.pop() is some(outage) {
     invariant every other in pending { other.is_sound(network) }
     invariant every other in findings.outages { other.is_sound(network) }
+    invariant every other in findings.outages { is_unbroken(other.reports, max_silence) }
     invariant every report: Report {
       findings.times_listed(report) + pending.sum(other => other.reports.count_of(report))
         == nearby.reports.count_of(report)
     }
 
     (staying, strays) = split(network, outage, agree)
-    findings.outages.push(Outage.of(network, staying))
+    labels = silences.cut(staying, max_silence)
+    proof outages.labeled_is_unbroken(staying, labels, max_silence)
+    parts = Findings.of_labels(network, staying, labels)
+    findings.outages.extend(parts.outages)
+    findings.isolated.extend(parts.isolated)
 
     regrouped = Findings.of(network, nearby.with_reports(strays))
     pending.extend(regrouped.outages)

@@ -41,13 +41,15 @@ pub fn find(
   nearby = Neighborhoods.new(network.lines, reports, thresholds)
   subscribers = network.equipment.count_served(network.lines.map(line => line.piece))
 
-  var findings = strays.separate(network, nearby, tracing.agree)
+  max_silence = max(thresholds.window, tracing.hold)
+  var findings = strays.separate(network, nearby, tracing.agree, max_silence)
   findings = small_faults.find(network, findings, thresholds)
-  findings = follow_ups.take_in(network, findings, subscribers, thresholds.share, tracing.hold)
+  proof silences.longer_limit_is_met(thresholds.window, max_silence)
+  findings = follow_ups.take_in(network, findings, subscribers, thresholds, tracing.hold)
   findings.subscribers = subscribers
   spec unsorted = findings.outages
   findings.sort()
-  proof sorting_keeps_outages_sound(network, unsorted, findings.outages)
+  proof sorting_keeps_outages_sound(network, unsorted, findings.outages, max_silence)
   findings
 }
 
@@ -71,9 +73,20 @@ pub proof fn order_is_ignored(
   )
 }
 
-proof fn sorting_keeps_outages_sound(network: Network, before: [Outage], after: [Outage]) {
-  require is_permutation(after, before), every outage in before { outage.is_sound(network) }
-  claim every outage in after { outage.is_sound(network) }
+proof fn sorting_keeps_outages_sound(
+  network: Network,
+  before: [Outage],
+  after: [Outage],
+  limit: Duration,
+) {
+  require is_permutation(after, before)
+  require every outage in before {
+    outage.is_sound(network) and is_unbroken(outage.reports, limit)
+  }
+
+  claim every outage in after {
+    outage.is_sound(network) and is_unbroken(outage.reports, limit)
+  }
 
   prove every at in 0..after.size {
     any from in 0..before.size { identical(before[from], after[at]) }

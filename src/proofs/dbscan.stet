@@ -74,3 +74,52 @@ proof fn anchors_decide_pair(nearby: Neighborhoods, a: Int, b: Int, first: Int, 
     if is_anchor(nearby, b, core) { nearby.reports[core] == nearby.reports[second] }
   }
 }
+
+// Each labeled report is next to a core report with its label, which is chained to the first.
+spec fn are_held_together(nearby: Neighborhoods, labels: [Label?]) -> Bool {
+  labels.size == nearby.reports.size
+    and keeps_links(nearby, labels)
+    and every at in 0..labels.size {
+      if labels[at] is some(seed) {
+        any core in 0..labels.size {
+          nearby.are_neighbors(at, core)
+            and labels[core] == seed
+            and are_chained(nearby, seed, core)
+        }
+      }
+    }
+}
+
+proof fn clusters_are_unbroken(nearby: Neighborhoods, labels: [Label?]) {
+  require are_held_together(nearby, labels), follows_rules(nearby.region(), labels)
+  claim has_unbroken_labels(nearby.reports, labels, nearby.thresholds.window)
+
+  prove every a in 0..labels.size {
+    every b in 0..labels.size {
+      every from: Int {
+        is_bridged(nearby.reports, labels, a, b, from, nearby.thresholds.window.micros())
+      }
+    }
+  } by {
+    cluster_is_bridged(nearby, labels, a, b, from)
+  }
+}
+
+proof fn cluster_is_bridged(nearby: Neighborhoods, labels: [Label?], a: Int, b: Int, from: Int) {
+  require are_held_together(nearby, labels), follows_rules(nearby.region(), labels)
+  require 0 <= a < labels.size, 0 <= b < labels.size
+  claim is_bridged(nearby.reports, labels, a, b, from, nearby.thresholds.window.micros())
+
+  // No link could cross such a silence, so no chain would.
+  if not is_bridged(nearby.reports, labels, a, b, from, nearby.thresholds.window.micros()) {
+    side = range_list(0, labels.size)
+      .filter(at => labels[at] == labels[a] and nearby.reports[at].time.micros() <= from)
+      .map(at => nearby.reports[at])
+    prove every at in 0..labels.size {
+      side.has(nearby.reports[at])
+        == (labels[at] == labels[a] and nearby.reports[at].time.micros() <= from)
+    }
+
+    prove nearby.region().is_cut_off(side)
+  }
+}

@@ -181,3 +181,74 @@ proof fn piece_is_kept(network: Network, before: Outage, after: Outage) {
   require every report in after.reports { is_own_or_follow_up(network, before, report) }
   claim after.piece == before.piece
 }
+
+// The case starts at its first report and has no long silence, and its span ends soon after it.
+spec fn Case.is_timely(self, limit: Duration) -> Bool {
+  opaque
+
+  is_unbroken(@reports, limit)
+    and (any report in @reports { report.time == @start })
+    and (every report in @reports { report.time >= @start })
+    and if @span_end is some(end) {
+      any report in @reports { end.micros() <= report.time.micros() + limit.micros() }
+    }
+}
+
+proof fn group_is_unbroken(
+  network: Network,
+  cases: [Case],
+  takers: [Size],
+  groups: [List<Report>],
+  taker: Size,
+  limit: Duration,
+) {
+  require are_gathered(cases, takers, groups, cases.size),
+    taker < cases.size,
+    takers[taker] == taker
+  require every turn in 0..cases.size {
+    cases[turn].is_timely(limit) and is_settled(network, cases, takers, turn)
+  }
+
+  claim is_unbroken(groups[taker], limit)
+
+  // Each case would be on one side of a silence, and on the same side as its taker.
+  prove every from: Int { not is_silent_after(groups[taker], from, limit.micros()) } by {
+    if is_silent_after(groups[taker], from, limit.micros()) {
+      prove every turn in 0..cases.size {
+        if takers[turn] == taker {
+          every report in cases[turn].reports {
+            (report.time.micros() <= from) == (cases[taker].start.micros() <= from)
+          }
+        }
+      } by {
+        stays_with_its_taker(network, cases[taker], cases[turn], from, limit)
+      }
+    }
+  }
+}
+
+proof fn stays_with_its_taker(
+  network: Network,
+  taker: Case,
+  taken: Case,
+  from: Int,
+  limit: Duration,
+) {
+  require taker.is_timely(limit),
+    taken.is_timely(limit),
+    taken == taker or taker.covers(network, taken)
+  require every report in taker.reports {
+    not (from < report.time.micros() <= from + limit.micros())
+  }
+
+  require every report in taken.reports {
+    not (from < report.time.micros() <= from + limit.micros())
+  }
+
+  claim every report in taken.reports {
+    (report.time.micros() <= from) == (taker.start.micros() <= from)
+  }
+
+  prove not is_silent_after(taker.reports, from, limit.micros())
+  prove not is_silent_after(taken.reports, from, limit.micros())
+}

@@ -36,3 +36,19 @@ proof fn labeled_keeps_order(reports: [Report], labels: [Label?], label: Label?)
     labeled_keeps_order(reports[..reports.size - 1], labels, label)
   }
 }
+
+pub proof fn labeled_is_unbroken(reports: [Report], labels: [Label?], limit: Duration) {
+  require labels.size == reports.size, has_unbroken_labels(reports, labels, limit)
+  claim every label: Label { is_unbroken(labeled(reports, labels, label), limit) }
+
+  prove every label: Label {
+    every from: Int {
+      not is_silent_after(labeled(reports, labels, label), from, limit.micros())
+    }
+  } by {
+    labeled_members(reports, labels, label)
+    prove every a in 0..labels.size {
+      every b in 0..labels.size { is_bridged(reports, labels, a, b, from, limit.micros()) }
+    }
+  }
+}
