@@ -29,3 +29,18 @@ expect_no_outage() {
 
 expect_no_outage --radius 5000 --share 0.03
 expect_no_outage --radius 5000 --window 1d
+
+# About 0.02% of the lines call within any one window. At a share just above that, a report can be
+# dismissed only by finding most of the subscribers around it, however they're laid out.
+for radius in 2000 10000 30000000; do
+  expect_no_outage --radius "$radius" --share 0.05
+done
+
+# Tower blocks, a single road, and one address. Each pair is the step to the north and to the east.
+for steps in '.00001 .000015' '.00001 0' '0 0'; do
+  echo "$steps" | awk '{
+    print "line,latitude,longitude,equipment"
+    for (i = 0; i < 1e6; i++) printf "L%d,%.6f,%.6f,X\n", i, 50 + int(i / 1000) * $1, i % 1000 * $2
+  }' > lines.csv
+  expect_no_outage --share 0.05
+done
