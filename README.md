@@ -61,8 +61,9 @@ It uses DBSCAN, with a bar that rises with the density of subscribers.
    that has a crowd, or is isolated if there's none.
 4. A cluster is an outage if it has more than one line. Otherwise its reports are isolated.
 
-The time taken grows with the number of pairs of neighbors, and with the subscribers around each crowd.
-With a million lines, 140,000 reports took 3 seconds. At `--radius 2000` they took half a minute, nearly
+The time taken grows mainly with the number of pairs of neighbors. With a million lines, 140,000 reports
+took 3 seconds. A quiet month of that size took 2 seconds at `--radius 5000 --share 0.03`, and 10 at
+`--radius 5000 --window 1d`, where each report has 1,600 neighbors. At `--radius 2000` they took half a minute, nearly
 all for one outage of 40,000 lines. When every line called within an hour, it took one to two minutes
 and 400 MB.
 
@@ -182,5 +183,5 @@ right outages, and misses none, is only tested.
 
 Random towns go through the whole command as untidy CSV files, with and without `--trace`, and both
 outputs are compared with the plain model in src/model.tests. With `--skip-copies`, they have to print
-the same with random copies or none. test/large.sh, test/storm.sh and test/trickle.sh run a million lines
-through the built program.
+the same with random copies or none. test/large.sh, test/quiet.sh, test/storm.sh and test/trickle.sh run
+a million lines through the built program.

@@ -1,4 +1,5 @@
 // Decides which reports are neighbors, and which have a crowd around them.
+import ./census { Census }
 import ./geo { Point, are_within, squared_distance }
 import ./grid { Grid, Radius }
 import ./network { Line, Report }
@@ -45,10 +46,10 @@ pub proof fn density_raises_the_bar(
 pub type Neighborhoods {
   pub readonly reports: List<Report>,
   pub readonly thresholds: Thresholds,
-  subscribers: Frozen<Grid>,  // A point for each line.
-  callers: Grid,              // A point for each report.
+  subscribers: Frozen<Census>,  // A point for each line.
+  callers: Grid,                // A point for each report.
 }
-  claim @subscribers.radius == @thresholds.radius and @callers.radius == @thresholds.radius
+  claim @callers.radius == @thresholds.radius
   claim @callers.points.size == @reports.size
   claim every index, report in @reports {
     report.line < @subscribers.points.size
@@ -72,7 +73,7 @@ pub fn Neighborhoods.new(
 
   in_order = reports.sorted()
   Neighborhoods {
-    subscribers: Frozen.of(Grid.new(lines.map(line => line.point), thresholds.radius)),
+    subscribers: Frozen.of(Census.new(lines.map(line => line.point))),
     callers: Grid.new(in_order.map(report => lines[report.line].point), thresholds.radius),
     reports: in_order,
     thresholds,
@@ -143,21 +144,14 @@ pub spec fn Neighborhoods.is_core(self, at: Int) -> Bool {
   0 <= at < @reports.size and @region().has_crowd(@reports[at])
 }
 
-// Whether a report has at least this many subscribers around it. Counting them all would be slow.
+// Whether a report has at least this many subscribers around it.
 fn Neighborhoods.has_subscribers(self, at: Size, count: Int) -> Bool {
   require at < @reports.size
   claim result == (@region().subscribers_near(@reports[at]) >= count)
 
-  total = @subscribers.points.size
-  found = @subscribers.near(@callers.points[at], 0, total, enough: count)
-  spec report = @reports[at]
-  if found.size == count {
-    proof size_is_at_most_count(found, total, line => @region().is_near(report, line))
-  } else {
-    proof size_is_count(found, total, line => @region().is_near(report, line))
-  }
-
-  found.size >= count
+  prove range_list(0, @subscribers.points.size).map(line => @region().is_near(@reports[at], line))
+    == @subscribers.points.map(point => are_within(@callers.points[at], point, @thresholds.radius))
+  @subscribers.has_near(@callers.points[at], @thresholds.radius, count)
 }
 
 fn Neighborhoods.count_reported_lines(self, at: Size) -> Size {
@@ -181,16 +175,6 @@ pub proof fn size_is_count(found: [Size], total: Size, is_wanted: fn(Int) -> Boo
   claim found.size == range_list(0, total).count(is_wanted)
 
   counts_agree_below(found, total, is_wanted)
-}
-
-proof fn size_is_at_most_count(found: [Size], total: Size, is_wanted: fn(Int) -> Bool) {
-  require found.all_distinct(line => line), every line in found { line < total and is_wanted(line) }
-  claim found.size <= range_list(0, total).count(is_wanted)
-
-  wanted = range_list(0, total).filter(is_wanted)
-  prove every line in found { wanted.has(line) } by { prove range_list(0, total)[line] == line }
-
-  pigeonhole(found, line => Int(line), wanted)
 }
 
 proof fn counts_agree_below(found: [Size], end: Size, is_wanted: fn(Int) -> Bool) {

@@ -4,7 +4,7 @@
 // are exact, and the poles and the 180th meridian need no special care.
 
 const cm_per_meter = 100
-const earth_radius_cm = 637_100_880  // The mean radius: the earth is taken to be a sphere.
+pub const earth_radius_cm = 637_100_880  // The mean radius: the earth is taken to be a sphere.
 
 pub type Degrees = Decimal(7)  // The last place is about a centimeter.
 pub type Latitude = Degrees where -90 <= it <= 90

@@ -110,15 +110,14 @@ fn between(indexes: [Size], start: Int, end: Int) -> [Size] {
   rest[..rest.partition_point(index => index < end)]
 }
 
-// The indexes in `start..end` whose points are within the radius of `center`, each once. The search
-// stops as soon as it has found `enough`.
-pub fn Grid.near(self, center: Point, start: Int, end: Int, enough: Int? = none) -> List<Size> {
+// The indexes in `start..end` whose points are within the radius of `center`, each once.
+pub fn Grid.near(self, center: Point, start: Int, end: Int) -> List<Size> {
   claim result.all_distinct(index => index)
   claim every index in result {
     start <= index < end and index < @points.size and are_within(center, @points[index], @radius)
   }
 
-  claim result.size == enough or every index, point in @points {
+  claim every index, point in @points {
     if start <= index < end and are_within(center, point, @radius) { result.has(index) }
   }
 
@@ -149,7 +148,6 @@ pub fn Grid.near(self, center: Point, start: Int, end: Int, enough: Int? = none)
       invariant found
         == before + candidates[..done].filter(index => are_within(center, @points[index], @radius))
 
-      if found.size == enough { return found }
       if are_within(center, @points[candidate], @radius) { found.push(candidate) }
     }
   }

@@ -22,7 +22,4 @@ test "the grid finds what a look at every point finds" (
 
   grid = Grid.new(spots.map(spot => spot.point()), radius)
   expect grid.near(center.point(), start, end).sorted() == expected
-  for enough in 0..4 {
-    expect grid.near(center.point(), start, end, enough).size == min(enough, expected.size)
-  }
 }
