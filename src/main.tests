@@ -943,3 +943,32 @@ test "calls from next door every 20 minutes don't join faults at 9:00 and 15:00"
     expect summary("--trace") == "117 reports: 117 in 3 outages, 0 isolated"
   })
 }
+
+test "a no-break space or a byte order mark doesn't make a copy another report" with scenarios {
+  name = each("R02\u{a0}", "\u{feff}R02")
+  with_example(() => {
+    reports = example_reports + "{name},2027-01-08T09:02:00Z,L02\n"
+    expect run_command("{town} --skip-copies", input: reports)
+      == CommandResult { stdout: example_findings }
+  })
+}
+
+test "invisible spaces are dropped around any cell, and from the row that's kept" with scenarios {
+  reports = "report,time,line\nR1,2027-01-08T09:02:00Z,L1\nR2\u{a0},2027-01-08T09:06:00Z,L2\n"
+    + "\u{feff}R1,2027-01-08T09:02:00Z,L1\nR2,2027-01-08T09:06:00Z,L2\n"
+    + "R3,2027-01-08T09:20:00Z, \u{a0}L3\u{a0} \n"
+  expected = """
+    3 reports: 3 in 1 outage, 0 isolated
+
+    Outage 1
+      Start      2027-01-08T09:02:00Z
+      Area       within 103 m of 50.72647, -3.52617
+      Equipment  CAB-A
+      3 reports about 3 lines
+        R1  2027-01-08T09:02:00Z  L1
+        R2  2027-01-08T09:06:00Z  L2
+        R3  2027-01-08T09:20:00Z  L3
+
+    """
+  expect_skipped(reports, "", expected)
+}
