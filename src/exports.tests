@@ -40,6 +40,11 @@ fn line_name(home: Int) -> Text { "{home / 2}{["a", "A"][home % 2]}, Rue d'Été
 
 fn time_at(minute: Int) -> Timestamp { Timestamp.of(Moment.epoch() + 1m * minute) }
 
+// Up to three spaces of any kind.
+pub fn padding(edit rng: Rng) -> Text {
+  List.filled_by(rng.below(4), _ => [" ", "\t", "\u{a0}", "\u{feff}"][rng.below(4)]).join("")
+}
+
 // The rows and the columns are shuffled, there's an extra column, and some cells are padded.
 fn untidy_csv(header: List<Text>, take rows: List<List<Text>>, edit rng: Rng) -> Text {
   var columns = List.filled_by(header.size + 1, at => at)
@@ -49,8 +54,9 @@ fn untidy_csv(header: List<Text>, take rows: List<List<Text>>, edit rng: Rng) ->
 
   var writer = csv.Writer.for_programs(',', if rng.below(2) == 0 { :lf } else { :crlf })
   for row in rows {
-    padding = " ".repeat(rng.below(2))
-    writer.write_row(columns.map(at => "{padding}{row.get(at) else "remark"}{padding}"))
+    writer.write_row(
+      columns.map(at => "{padding(edit rng)}{row.get(at) else "remark"}{padding(edit rng)}")
+    )
   }
 
   writer.take_text()

@@ -1,4 +1,5 @@
 import random
+import ./exports { padding }
 
 // What each row has in the "name" column.
 fn names_in(text: Str) -> List<Text> {
@@ -57,4 +58,14 @@ test "a quoted cell is refused only if it looks like the end of one row and the 
   } else {
     expect names_in(text) == ["first", "second"]
   }
+}
+
+test "spaces of any kind are dropped around a cell or a heading, and nothing else is" (seed: u64) {
+  var rng = random.new(seed)
+
+  // Some of these look like a space, or share a byte with one.
+  ends = ["a", "à", "¡", "\u{fefc}", "\u{200b}", "\u{202f}"]
+  name = each("", "{ends[rng.below(ends.size)]}{padding(edit rng)}{ends[rng.below(ends.size)]}")
+  heading = "{padding(edit rng)}name{padding(edit rng)}"
+  expect names_in("{heading},note\n{padding(edit rng)}{name}{padding(edit rng)},\n") == [name]
 }
