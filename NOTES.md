@@ -40,9 +40,10 @@ Rules 1 to 7 hold with or without `--trace`, and all but 10 to 12 with or withou
 - Outages are numbered by their start. Reports are listed by time and then name, and times print in UTC.
 - 0, 0 is an ordinary place, so lines that an export puts there for want of an address are neighbors.
 - One bad row stops the run, even a report about an unknown line.
-- Names are case-sensitive, and spaces around them are dropped. A name that's empty, or listed twice in
+- Names are case-sensitive. A name that's empty once its spaces are dropped, or listed twice in
   its own file, is refused, and so is equipment that's unknown or upstream of itself. The one exception is
   a report's copy under `--skip-copies`.
+- Spaces are dropped only inside a cell's quotes. Any kind outside them makes the file invalid CSV.
 - Headings are matched whatever their case. A file is refused if a column that's used is missing or is
   there twice, or if a row has more or fewer cells than the header.
 - The test for ditto marks covers headings too, and looks at a cell before its spaces are dropped. A lone

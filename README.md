@@ -23,7 +23,8 @@ and `--trace` to [trace each outage to its equipment](#tracing-outages-to-their-
 
 ## Input
 There are three CSV files, in UTF-8 and with a header row. Rows and columns may be in any order, and
-other columns are ignored.
+other columns are ignored. Spaces around a cell or a heading are dropped, including no-break spaces
+(U+00A0) and byte order marks (U+FEFF). Inside a name they stay.
 
 | File | Columns | |
 |-|-|-|

@@ -159,11 +159,11 @@ test "names can't send control characters to the terminal" with scenarios {
 }
 
 test "a name can't forge a row or a heading, and none of its characters is dropped" with scenarios {
-  reports = "report,time,line\n\u{feff}a,2027-01-08T09:00:00Z,L01\na,2027-01-08T09:01:00.25Z,L01\n"
+  reports = "report,time,line\na\u{feff}b,2027-01-08T09:00:00Z,L01\na,2027-01-08T09:01:00.25Z,L01\n"
     + "a\u{200e},2027-01-08T09:02:00Z,L01\n\"a\nOutage 1\",2027-01-08T09:03:00Z,L01\n"
     + "故障,2027-01-08T09:04:00Z,L01\n"
   expected = "5 reports: 0 in 0 outages, 5 isolated\n\nIsolated\n"
-    + "    \u{feff}a           2027-01-08T09:00:00Z     L01\n"
+    + "    a\u{feff}b          2027-01-08T09:00:00Z     L01\n"
     + "    a           2027-01-08T09:01:00.25Z  L01\n"
     + "    a\u{fffd}          2027-01-08T09:02:00Z     L01\n"
     + "    a\u{fffd}Outage 1  2027-01-08T09:03:00Z     L01\n"

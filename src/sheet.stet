@@ -14,6 +14,38 @@ pub fn Cell.mistake(self, take message: Text) -> Mistake {
   Mistake { line_number: @line_number, message }
 }
 
+const no_break_space = "\u{a0}"
+const byte_order_mark = "\u{feff}"
+
+// Drops the spaces around a cell: ASCII's and those two, in any mixture.
+fn trim(cell: Str) -> Str {
+  claim result == trimmed(cell)
+
+  var rest = cell
+  loop {
+    invariant trimmed(rest) == trimmed(cell)
+
+    inner = rest.trim()
+    rest = inner.strip_prefix(no_break_space)
+      else inner.strip_prefix(byte_order_mark)
+      else inner.strip_suffix(no_break_space)
+      else inner.strip_suffix(byte_order_mark)
+      else return inner
+  }
+}
+
+// `trim`, for the bytes that the CSV library's claims speak of.
+spec fn trimmed(cell: [u8]) -> [u8] {
+  decreases cell.size
+
+  inner = cell.trim()
+  if inner.starts_with("\u{a0}") { return trimmed(inner[2..]) }
+  if inner.starts_with("\u{feff}") { return trimmed(inner[3..]) }
+  if inner.ends_with("\u{a0}") { return trimmed(inner[..inner.size - 2]) }
+  if inner.ends_with("\u{feff}") { return trimmed(inner[..inner.size - 3]) }
+  inner
+}
+
 // The rows below the header. Each has the cells under these headings, trimmed and in this order.
 pub spec fn rows_of(text: [u8], columns: [Str]) -> List<List<List<u8>>> {
   opaque
@@ -29,7 +61,7 @@ pub spec fn rows_of(text: [u8], columns: [Str]) -> List<List<List<u8>>> {
 spec fn has_column(text: [u8], column: Str) -> Bool {
   header = csv.table_of(without_mark(text), ',').first() else return false
   any only in 0..header.size {
-    every at, name in header { (name.trim().lower_ascii() == column) == (at == only) }
+    every at, name in header { (trimmed(name).lower_ascii() == column) == (at == only) }
   }
 }
 
@@ -39,11 +71,11 @@ spec fn without_mark(text: [u8]) -> [u8] {
 }
 
 spec fn positions_of(header: [List<u8>], columns: [Str]) -> List<Int> {
-  columns.map(column => header.find_where(name => name.trim().lower_ascii() == column) else -1)
+  columns.map(column => header.find_where(name => trimmed(name).lower_ascii() == column) else -1)
 }
 
 spec fn pick(row: [List<u8>], positions: [Int]) -> List<List<u8>> {
-  positions.map(at => (row.get(at) else []).trim())
+  positions.map(at => trimmed(row.get(at) else []))
 }
 
 // `width` is the number of cells in the header.
@@ -108,7 +140,7 @@ pub fn Sheet.open(text: Str, columns: [Str]) -> Sheet {
   _ = reader.next() catch e { fail Mistake.of(e) }  // An empty file leaves the row empty.
   refuse_joined_rows(reader)
   proof csv.table_splits_at_first_record(reader.row, without_mark(text), ',')
-  headings = reader.row.map(name => name.trim().lower_ascii())
+  headings = reader.row.map(name => trim(name).lower_ascii())
   positions = columns.map(column => find_column(headings, column, reader.line))
   prove if csv.table_of(without_mark(text), ',').first() is some(header) {
     positions == positions_of(header, columns)
@@ -135,5 +167,5 @@ pub fn Sheet.next(edit self) -> Bool {
 pub fn Sheet.cell(self, column: Size) -> Cell {
   claim column < @row().size and result.text == @row()[column]
 
-  Cell { text: @reader.row[@positions[column]].trim(), line_number: @reader.line }
+  Cell { text: trim(@reader.row[@positions[column]]), line_number: @reader.line }
 }
