@@ -8,19 +8,17 @@ fn names_in(text: Str) -> List<Text> {
   names
 }
 
-test "ditto marks in any rows and columns stop the run at the first" (seed: u64) {
-  var rng = random.new(seed)
-  var rows: List<List<Text>> = List.filled_by(2 + rng.below(5), _ => List.filled(4, "note"))
-  named = rng.below(4)
+test "ditto marks in any rows and columns stop the run at the first" {
+  var rows: List<List<Text>> = List.filled(each(2..6), List.filled(4, "note"))
+  named = each(0..4)
   for at, edit row in rows {
     row[named] = if at == 0 { "name" } else { "row {at}" }
   }
 
   // The header may have one too, and the second needn't be under the first.
-  first = rng.below(rows.size - 1)
-  second = first + 1 + rng.below(rows.size - first - 1)
-  column = (named + 1 + rng.below(3)) % 4
-  other_column = each(column, (named + 1 + rng.below(3)) % 4)
+  first = each(0..rows.size - 1)
+  second = each(first + 1..rows.size)
+  (column, other_column) = ((named + each(1..4)) % 4, (named + each(1..4)) % 4)
   rows[first][column] = `"`
   rows[second][other_column] = `"`
 
