@@ -1,10 +1,7 @@
 # Notes
 
 ## Open questions for the owner
-- With `--skip-copies`, what should happen to rows that have one report name but different times or lines?
-  The ticket says to keep the first, but then the order of the rows would change the answer, against rule 2.
-  So such a file is still refused. If exports do correct a report's time or line, we need a way to choose
-  that doesn't depend on the order, such as the earliest time or a column that says which row is newer.
+None.
 
 ## Rules that must always hold
 Rules 1 to 7 hold with or without `--trace`, and all but 10 to 12 with or without `--skip-copies`.

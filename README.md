@@ -96,12 +96,22 @@ Each outage is then described from its final reports. The text gains a row under
 `Serves     1,024 subscribers`, and the JSON gains `subscribers`. If no equipment is named, the row is
 left out and the field is null. `--agree` and `--hold` are refused without `--trace`.
 
-**Its limit:** neighboring pieces that fail together may show as one fault upstream.
-
 With a million lines and 140,000 reports, tracing added about a second, whether there were two outages
 or 40,000. The time also grows with how far the lines are below the top of the network: with a chain of
 10,000 pieces it added 3 seconds, and with one of 250,000 more than half a minute. With 20,000 outages
 at once on one piece, all over 100 km apart, it added 7 seconds.
+
+## Limits
+- Other stray quotes can still hide rows, and other names that look alike still differ.
+- A file that's cut short between rows or in its last cell may be accepted.
+- Lines that report every minute for hours are slow to group.
+- A rural fault may show as several outages, or as none if its homes are farther apart than `--radius`.
+
+With `--trace`:
+- Neighboring pieces that fail together may show as one fault upstream.
+- A misplaced line within 100 km still stretches an area, and a fault wider than that may show as several
+  outages.
+- At the default `--agree`, one stray hides a fault of three lines.
 
 ## What's proved
 These hold for every run that succeeds. They take the CSV, JSON and time libraries' own claims as given.
