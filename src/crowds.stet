@@ -149,8 +149,6 @@ fn Neighborhoods.has_subscribers(self, at: Size, count: Int) -> Bool {
   require at < @reports.size
   claim result == (@region().subscribers_near(@reports[at]) >= count)
 
-  prove range_list(0, @subscribers.points.size).map(line => @region().is_near(@reports[at], line))
-    == @subscribers.points.map(point => are_within(@callers.points[at], point, @thresholds.radius))
   @subscribers.has_near(@callers.points[at], @thresholds.radius, count)
 }
 

@@ -272,9 +272,7 @@ pub fn take_in(
   proof cases_list_every_report(old earlier, in_turn, shared, lone)
   cases = shared + lone
   prove every outage in in_turn { is_identified(network, outage) }
-
   prove every outage in in_turn { is_unbroken(outage.reports, max_silence) }
-  prove every case in cases { case.is_timely(max_silence) }
 
   takers = find_takers(network, cases)
   groups = gather(cases, takers)

@@ -4,7 +4,7 @@ import ./dbscan { Label }
 import ./geo { Circle }
 import ./network { Network, Report }
 import ./rules { Region }
-import ./silences { has_unbroken_labels, is_bridged, is_silent_after, is_unbroken }
+import ./silences { has_unbroken_labels, is_silent_after, is_unbroken }
 
 part proofs/outages
 

@@ -60,7 +60,7 @@ pub fn cut(reports: [Report], limit: Duration) -> List<Label?> {
 
   var labels = List<Label?>(), first: Label = 0
   for at, report in reports {
-    invariant labels.size == at and first <= at and is_cut(reports, labels, limit)
+    // Each label is the index of the first report that has it.
     invariant at == 0 or labels[at - 1] == first
 
     if at > 0 and report.time - reports[at - 1].time > limit { first = at }

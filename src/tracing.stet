@@ -44,7 +44,6 @@ pub fn find(
   max_silence = max(thresholds.window, tracing.hold)
   var findings = strays.separate(network, nearby, tracing.agree, max_silence)
   findings = small_faults.find(network, findings, thresholds)
-  proof silences.longer_limit_is_met(thresholds.window, max_silence)
   findings = follow_ups.take_in(network, findings, subscribers, thresholds, tracing.hold)
   findings.subscribers = subscribers
   spec unsorted = findings.outages

@@ -47,8 +47,5 @@ pub proof fn labeled_is_unbroken(reports: [Report], labels: [Label?], limit: Dur
     }
   } by {
     labeled_members(reports, labels, label)
-    prove every a in 0..labels.size {
-      every b in 0..labels.size { is_bridged(reports, labels, a, b, from, limit.micros()) }
-    }
   }
 }

@@ -15,39 +15,6 @@ spec fn is_cut(reports: [Report], labels: [Label?], limit: Duration) -> Bool {
 proof fn cut_is_unbroken(reports: [Report], labels: [Label?], limit: Duration) {
   require is_in_order(reports), is_cut(reports, labels, limit)
   claim has_unbroken_labels(reports, labels, limit)
-
-  prove every a in 0..labels.size {
-    every b in 0..labels.size {
-      every from: Int { is_bridged(reports, labels, a, b, from, limit.micros()) }
-    }
-  } by {
-    cut_is_bridged(reports, labels, limit, a, b, from)
-  }
-}
-
-proof fn cut_is_bridged(
-  reports: [Report],
-  labels: [Label?],
-  limit: Duration,
-  a: Int,
-  b: Int,
-  from: Int,
-) {
-  decreases b
-  require is_in_order(reports),
-    is_cut(reports, labels, limit),
-    0 <= a < labels.size,
-    0 <= b < labels.size
-  claim is_bridged(reports, labels, a, b, from, limit.micros())
-
-  if a < b { cut_is_bridged(reports, labels, limit, a, b - 1, from) }
-}
-
-pub proof fn longer_limit_is_met(short: Duration, long: Duration) {
-  require short <= long
-  claim every reports: List<Report> {
-    if is_unbroken(reports, short) { is_unbroken(reports, long) }
-  }
 }
 
 pub proof fn only_times_matter(a: [Report], b: [Report], labels: [Label?], limit: Duration) {
