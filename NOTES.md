@@ -40,7 +40,7 @@ Rules 1 to 7 hold with or without `--trace`, and all but 10 to 12 with or withou
 - Names are case-sensitive. A name that's empty once its spaces are dropped, or listed twice in
   its own file, is refused, and so is equipment that's unknown or upstream of itself. The one exception is
   a report's copy under `--skip-copies`.
-- Spaces are dropped only inside a cell's quotes. Any kind outside them makes the file invalid CSV.
+- If a cell is quoted, a space of any kind outside its quotes isn't dropped, and the file is refused.
 - Headings are matched whatever their case. A file is refused if a column that's used is missing or is
   there twice, or if a row has more or fewer cells than the header.
 - The test for ditto marks covers headings too, and looks at a cell before its spaces are dropped. A lone

@@ -78,9 +78,9 @@ however often they called. A piece *serves* the lines on it and on everything do
    percent of the lines (a whole number from 51 to 100; 80 by default). Reports about lines that the
    piece doesn't serve leave. If there's no such piece, none do. One outage's strays are grouped again
    among themselves, with all subscribers counting toward density, and this step applies to any outage
-   that they form. The rest are isolated. What stays is cut wherever the time from one report to the next
-   is longer than both `--window` and `--hold`. Each part about two or more lines is an outage, and a part
-   about one line is isolated.
+   that they form. The rest are isolated. What stays in an outage is cut wherever the time from one
+   report to the next is longer than both `--window` and `--hold`. Each part about two or more lines is an
+   outage, and a part about one line is isolated.
 2. **Small faults.** For each piece, the isolated reports about lines directly on it are grouped again,
    as though those lines were the only subscribers.
 3. **Follow-ups.** The outages take turns: most lines first, and then by first report. An outage's *span*
@@ -162,7 +162,8 @@ right outages, and misses none, is only tested.
 - The piece that step 1 picks is the farthest downstream that serves `--agree` percent of the lines, and
   it picks one whenever there is one.
 - Each outage that's left after step 3 has the start and equipment that it had before it took in
-  follow-ups, and all of its own reports. No follow-up is more than 100 km from its own first report.
+  follow-ups, and all of its own reports. It took in no line that's more than 100 km from its own first
+  report.
 - In step 3, a follow-up goes to the first outage in turn that can take it. Only that choice is proved.
   The order, times and equipment that it's based on, and acting on it, are only tested.
 
