@@ -40,17 +40,27 @@ expect_summary '140,000 reports: 120,000 in 20,000 outages, 20,000 isolated'
 # With no crowd anywhere, every report is grouped again among its own piece's lines.
 expect_summary '140,000 reports: 0 in 0 outages, 140,000 isolated' --min-lines 7
 
-# With every line on the exchange, the first outage takes in all the others.
+# With every line on the exchange, an outage takes in all the others within 100 km. The region is
+# 200 km wide, so that takes three.
 sed -E '2,$s/[^,]*$/EXCHANGE/' lines.csv > flat.csv
 mv flat.csv lines.csv
+expect_summary '140,000 reports: 140,000 in 3 outages, 0 isolated' --share 0
+
+# Moves the hamlets into rows of 160, with this many degrees between rows and between hamlets.
+move_hamlets() {
+  awk -F, -v OFS=, -v north="$1" -v east="$2" 'NR > 1 {
+    hamlet = int((NR - 2) / 50)
+    $2 = (int(hamlet / 160) - 62) * north
+    $3 = (hamlet % 160 - 80) * east
+  } 1' lines.csv > moved.csv
+  mv moved.csv lines.csv
+}
+
+# When they're all within 100 km, the first outage takes in all the others.
+move_hamlets 0.004 0.004
 expect_summary '140,000 reports: 140,000 in 1 outage, 0 isolated' --share 0
 
-# With the hamlets over 100 km apart, all 20,000 outages are open on the exchange at once, and each
-# takes in only its own follow-up.
-awk -F, -v OFS=, 'NR > 1 {
-  hamlet = int((NR - 2) / 50)
-  $2 = int(hamlet / 200) - 50
-  $3 = (hamlet % 200) * 1.7 - 170
-} 1' lines.csv > scattered.csv
-mv scattered.csv lines.csv
+# When no two are, all 20,000 outages are open on the exchange at once, and each takes in only its
+# own follow-up.
+move_hamlets 0.95 2.2
 expect_summary '140,000 reports: 140,000 in 20,000 outages, 0 isolated' --share 0
