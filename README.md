@@ -66,7 +66,7 @@ The time taken grows mainly with the number of pairs of neighbors. With a millio
 took 3 seconds. A quiet month of that size took 2 seconds at `--radius 5000 --share 0.03`, and 10 at
 `--radius 5000 --window 1d`, where each report has 1,600 neighbors. At `--radius 2000` they took half a minute, nearly
 all for one outage of 40,000 lines. When every line called within an hour, it took one to two minutes
-and 400 MB.
+and 500 MB.
 
 ## Tracing outages to their equipment
 Place and time alone can point at the wrong equipment. One unrelated call from next door hides a
@@ -99,7 +99,7 @@ left out and the field is null. `--agree` and `--hold` are refused without `--tr
 With a million lines and 140,000 reports, tracing added about a second, whether there were two outages
 or 40,000. The time also grows with how far the lines are below the top of the network: with a chain of
 10,000 pieces it added 3 seconds, and with one of 250,000 more than half a minute. With 20,000 outages
-at once on one piece, all over 100 km apart, it added 7 seconds.
+at once on one piece, all over 100 km apart, it added about 10 seconds.
 
 ## Limits
 - Other stray quotes can still hide rows, and other names that look alike still differ.
