@@ -63,10 +63,10 @@ It uses DBSCAN, with a bar that rises with the density of subscribers.
 4. A cluster is an outage if it has more than one line. Otherwise its reports are isolated.
 
 The time taken grows mainly with the number of pairs of neighbors. With a million lines, 140,000 reports
-took 3 seconds. A quiet month of that size took 2 seconds at `--radius 5000 --share 0.03`, and 10 at
-`--radius 5000 --window 1d`, where each report has 1,600 neighbors. At `--radius 2000` they took half a minute, nearly
-all for one outage of 40,000 lines. When every line called within an hour, it took one to two minutes
-and 500 MB.
+took 3 seconds. At `--radius 2000` they took half a minute, nearly all for one outage of 40,000 lines.
+When every line called within an hour, it took one to two minutes and 500 MB. A quiet month of 140,000
+reports took 2 seconds at `--radius 5000 --share 0.03`, and 10 at `--radius 5000 --window 1d`, where each
+report has 1,600 neighbors.
 
 ## Tracing outages to their equipment
 Place and time alone can point at the wrong equipment. One unrelated call from next door hides a
