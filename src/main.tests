@@ -1,14 +1,90 @@
-// These tests run the real main on a simulated machine.
+// Runs the real main on a simulated machine, for the tests in command/, which has a file for each
+// topic. A test there picks its `Files`, and runs the command on them.
 import json
 import random
-import server/scenarios { CommandResult, run_command, start_command, write_file }
+import server/scenarios { CommandResult, run_command, write_file }
 import ./exports { Document, Export }
 import ./model { Town }
 
 const example_equipment: Str = embed "../example/equipment.csv"
 const example_lines: Str = embed "../example/lines.csv"
 const example_reports: Str = embed "../example/reports.csv"
-const example_findings: Str = embed "../example/findings.txt"
+pub const example_findings: Str = embed "../example/findings.txt"
+
+pub data Files { equipment: Text, lines: Text, reports: Text = no_reports }
+
+const no_reports = "report,time,line\n"
+
+// The files in example/.
+pub const example = Files {
+  equipment: example_equipment,
+  lines: example_lines,
+  reports: example_reports,
+}
+
+// The rows of a reports file. `calls` has each report's name, time of day and line, as in
+// "R02 09:00:30 A2, R01 09:00 A1".
+fn rows_of(calls: Str) -> Text {
+  calls.split(',')
+    .map(call => {
+      [name, clock, line] = call.words().list() else panic("a call has three parts")
+      seconds = if clock.size == 5 { ":00" } else { "" }
+      "{name},2027-01-08T{clock}{seconds}Z,{line}\n"
+    })
+    .join("")
+}
+
+// These three add to the end of a file.
+pub fn Files.plus_equipment(self, rows: Str) -> Files {
+  Files { ..self, equipment: @equipment + rows }
+}
+
+pub fn Files.plus_lines(self, rows: Str) -> Files { Files { ..self, lines: @lines + rows } }
+
+pub fn Files.plus_calls(self, calls: Str) -> Files {
+  Files { ..self, reports: @reports + rows_of(calls) }
+}
+
+// The same network, with only these reports.
+pub fn Files.with_calls(self, calls: Str) -> Files {
+  Files { ..self, reports: no_reports + rows_of(calls) }
+}
+
+pub const network_options = "--equipment equipment.csv --lines lines.csv"
+
+// Plays a scene on a machine that has these files, for a test that needs more than `run` or `pipe`.
+pub fn Files.on_machine(self, scene: fn()) {
+  files = [
+    ("equipment.csv", @equipment.bytes),
+    ("lines.csv", @lines.bytes),
+    ("reports.csv", @reports.bytes),
+  ]
+  scenarios.run(main, autostart: false, files: files, scene)
+}
+
+fn Files.result_of(self, arguments: Str, input: Str = "") -> CommandResult {
+  var outcome: CommandResult? = none
+  @on_machine(() => { outcome = run_command(arguments, input: input) })
+  outcome else panic("the scene was played")
+}
+
+pub fn Files.run(self, options: Str = "") -> CommandResult {
+  @result_of("{network_options} reports.csv {options}")
+}
+
+// The same, with the reports on standard input.
+pub fn Files.pipe(self, options: Str = "") -> CommandResult {
+  Files { ..self, reports: "" }.result_of("{network_options} {options}", @reports)
+}
+
+// The first line that's printed.
+pub fn Files.summary(self, options: Str = "") -> Text { @run(options).stdout.cut('\n').0 }
+
+pub fn help() -> List<Text> {
+  example.result_of("--help").stdout.lines().map(line => copy line)
+}
+
+pub fn success(output: Str) -> CommandResult { CommandResult { stdout: output } }
 
 const town = "--equipment equipment.csv --lines lines.csv"
 
@@ -25,7 +101,7 @@ fn summary(options: Str) -> Text {
   run_command("{town} reports.csv {options}").stdout.cut('\n').0
 }
 
-fn refusal(exit_code: u8, message: Str) -> CommandResult {
+pub fn refusal(exit_code: u8, message: Str) -> CommandResult {
   CommandResult { exit_code, stderr: "outages: {message}\n" }
 }
 
@@ -35,154 +111,6 @@ test "the example, from a file or from standard input" with scenarios {
     expect run_command("{town} reports.csv") == expected
     expect run_command(town, input: example_reports) == expected
     expect run_command("{town} -", input: example_reports) == expected
-  })
-}
-
-test "a quiet day" with scenarios {
-  with_example(() => {
-    expect run_command(town, input: "report,time,line\n")
-      == CommandResult { stdout: "0 reports: 0 in 0 outages, 0 isolated\n" }
-  })
-}
-
-test "each threshold can be set" with scenarios {
-  with_example(() => {
-    expect summary("--radius 60") == "12 reports: 3 in 1 outage, 9 isolated"
-    expect summary("--window 2h") == "12 reports: 9 in 2 outages, 3 isolated"
-    expect summary("--min-lines 4") == "12 reports: 5 in 1 outage, 7 isolated"
-    expect summary("--share 80") == "12 reports: 8 in 2 outages, 4 isolated"
-    expect summary("--share 80.01") == "12 reports: 3 in 1 outage, 9 isolated"
-  })
-}
-
-test "the defaults are the ones in README.md" with scenarios {
-  (option, value) =
-    each(("--radius", "300"), ("--window", "1800s"), ("--min-lines", "3"), ("--share", "2.00"))
-  with_example(() => {
-    help = run_command("--help").stdout
-    expect help.lines()
-      .any(line => line.contains(option) and line.ends_with("({value} by default)"))
-  })
-}
-
-test "the defaults for tracing are the ones in README.md and in the help" with scenarios {
-  expect default_agree == 80 and default_hold == 2h
-  with_example(() => {
-    help = run_command("--help").stdout.lines()
-    expect help.any(line => line.contains("--agree") and line.contains("(80 by default)"))
-    expect help.any(line => line.contains("--hold") and line.contains("(2h by default)"))
-  })
-}
-
-test "a threshold that makes no sense is refused" with scenarios {
-  option = each("--radius=0", "--window=-1s", "--min-lines=1", "--share=101", "--share=-1")
-  with_example(() => {
-    outcome = run_command("{town} reports.csv {option}")
-    expect outcome.exit_code == 2 and outcome.stdout == ""
-    expect outcome.stderr.contains(option.cut('=').0)
-  })
-}
-
-test "a bad value for tracing is refused" with scenarios {
-  option =
-    each("--agree=50", "--agree=101", "--agree=80.5", "--agree=most", "--hold=-1s", "--hold=2")
-  with_example(() => {
-    outcome = run_command("{town} reports.csv --trace {option}")
-    expect outcome.exit_code == 2 and outcome.stdout == ""
-    expect outcome.stderr.contains(option.cut('=').0)
-  })
-}
-
-test "an option for tracing needs --trace, even at its default" with scenarios {
-  option = each("--agree 80", "--hold 2h")
-  with_example(() => {
-    outcome = run_command("{town} reports.csv {option}")
-    expect outcome.exit_code == 2 and outcome.stdout == ""
-    expect outcome.stderr.contains("need --trace")
-  })
-}
-
-test "no equipment is named if one line is on another network" with scenarios {
-  with_example(() => {
-    write_file("equipment.csv", example_equipment.replace("POLE-2,CAB-HILL", "POLE-2,"))
-    expect run_command("{town} reports.csv").stdout
-      == example_findings.replace("CAB-HILL", "(none serves every line)")
-  })
-}
-
-test "the findings as JSON" with scenarios {
-  reports = "report,time,line\na,2027-01-08T09:00:00Z,L06\nb,2027-01-08T10:01:00.5+01:00,L07\n"
-    + "c,2027-01-08T09:02:00Z,L09\n"
-  expected = `{"outages":[{"start":"2027-01-08T09:00:00Z",`
-    + `"area":{"latitude":50.7181000,"longitude":-3.5307500,"radius_meters":21},`
-    + `"equipment":"POLE-3","line_count":2,"reports":[`
-    + `{"report":"a","time":"2027-01-08T09:00:00Z","line":"L06"},`
-    + `{"report":"b","time":"2027-01-08T09:01:00.5Z","line":"L07"}]}],`
-    + `"isolated":[{"report":"c","time":"2027-01-08T09:02:00Z","line":"L09"}]}`
-    + "\n"
-  with_example(() => {
-    command = "{town} --json --min-lines 2"
-    expect run_command(command, input: reports) == CommandResult { stdout: expected }
-
-    write_file("equipment.csv", example_equipment + "MAST,\n")
-    write_file("lines.csv", example_lines.replace("-3.5305,POLE-3", "-3.5305,MAST"))
-    expect run_command(command, input: reports).stdout == expected.replace(`"POLE-3"`, "null")
-  })
-}
-
-test "--trace says how many subscribers the equipment serves, if any is named" with scenarios {
-  reports = "report,time,line\na,2027-01-08T09:00:00Z,L06\nb,2027-01-08T09:01:00Z,L07\n"
-  far_away = List.filled_by(1021, n => "M{n},0,0,POLE-3\n").join("")
-  with_example(() => {
-    command = "{town} --trace --min-lines 2"
-    write_file("lines.csv", example_lines + far_away)
-    expect run_command(command, input: reports).stdout
-      .contains("  Equipment  POLE-3\n  Serves     1,024 subscribers\n  2 reports")
-    expect run_command("{command} --json", input: reports).stdout
-      .contains(`"equipment":"POLE-3","subscribers":1024,"line_count":2`)
-
-    write_file("equipment.csv", example_equipment + "MAST,\n")
-    write_file("lines.csv", example_lines.replace("-3.5305,POLE-3", "-3.5305,MAST"))
-    expect run_command(command, input: reports).stdout
-      .contains("  Equipment  (none serves every line)\n  2 reports")
-    expect run_command("{command} --json", input: reports).stdout
-      .contains(`"equipment":null,"subscribers":null,"line_count":2`)
-  })
-}
-
-test "names can't send control characters to the terminal" with scenarios {
-  with_example(() => {
-    write_file("equipment.csv", example_equipment.replace("CAB-", "CAB\u{1b}"))
-    expect run_command(town, input: example_reports.replace("R", "\u{1b}")).stdout
-      == example_findings.replace("CAB-", "CAB\u{fffd}").replace("R", "\u{fffd}")
-  })
-}
-
-test "a name can't forge a row or a heading, and none of its characters is dropped" with scenarios {
-  reports = "report,time,line\na\u{feff}b,2027-01-08T09:00:00Z,L01\na,2027-01-08T09:01:00.25Z,L01\n"
-    + "a\u{200e},2027-01-08T09:02:00Z,L01\n\"a\nOutage 1\",2027-01-08T09:03:00Z,L01\n"
-    + "故障,2027-01-08T09:04:00Z,L01\n"
-  expected = "5 reports: 0 in 0 outages, 5 isolated\n\nIsolated\n"
-    + "    a\u{feff}b          2027-01-08T09:00:00Z     L01\n"
-    + "    a           2027-01-08T09:01:00.25Z  L01\n"
-    + "    a\u{fffd}          2027-01-08T09:02:00Z     L01\n"
-    + "    a\u{fffd}Outage 1  2027-01-08T09:03:00Z     L01\n"
-    + "    故障        2027-01-08T09:04:00Z     L01\n"
-  with_example(() => {
-    expect run_command(town, input: reports) == CommandResult { stdout: expected }
-  })
-}
-
-test "one very long name doesn't stretch the other rows" with scenarios {
-  long = "x".repeat(200)
-  reports = "report,time,line\n{long},2027-01-08T09:00:00Z,L01\na,2027-01-08T09:01:00Z,L01\n"
-    + "bcd,2027-01-08T09:02:00Z,L01\n"
-  expected = "3 reports: 0 in 0 outages, 3 isolated\n\nIsolated\n"
-    + "    {long}  2027-01-08T09:00:00Z  L01\n"
-    + "    a    2027-01-08T09:01:00Z  L01\n"
-    + "    bcd  2027-01-08T09:02:00Z  L01\n"
-  with_example(() => {
-    expect run_command(town, input: reports) == CommandResult { stdout: expected }
   })
 }
 
@@ -198,14 +126,6 @@ test "bad input is reported with its file and line, and nothing is printed" with
     write_file("equipment.csv", example_equipment + "POLE-1,CAB-QUAY\n")
     expect run_command("{town} reports.csv")
       == refusal(1, `equipment.csv:9: equipment "POLE-1" is listed twice`)
-  })
-}
-
-test "a reader that goes away ends the tool with 141" with scenarios {
-  with_example(() => {
-    process = start_command("{town} reports.csv")
-    process.close_output()
-    expect process.wait_for_exit(1m) == 141
   })
 }
 
@@ -694,12 +614,6 @@ test "the order of two rows that disagree can't decide whether there's an outage
   })
 }
 
-test "the help gives --skip-copies" with scenarios {
-  with_example(() => {
-    expect run_command("--help").stdout.contains("--skip-copies")
-  })
-}
-
 const stray_quotes = "stray quotes, such as ditto marks, seem to join this row to a later one"
 
 test "two ditto marks can't hide the example's last report" with scenarios {
@@ -971,4 +885,9 @@ test "invisible spaces are dropped around any cell, and from the row that's kept
 
     """
   expect_skipped(reports, "", expected)
+}
+
+// This one is here because the constants are private.
+test "the defaults for tracing are the ones in README.md" {
+  expect default_agree == 80 and default_hold == 2h
 }
