@@ -1,10 +1,6 @@
 // Runs the real main on a simulated machine, for the tests in command/, which has a file for each
 // topic. A test there picks its `Files`, and runs the command on them.
-import json
-import random
-import server/scenarios { CommandResult, run_command, write_file }
-import ./exports { Document, Export }
-import ./model { Town }
+import server/scenarios { CommandResult, run_command }
 
 const example_equipment: Str = embed "../example/equipment.csv"
 const example_lines: Str = embed "../example/lines.csv"
@@ -135,337 +131,8 @@ pub fn help() -> List<Text> {
 
 pub fn success(output: Str) -> CommandResult { CommandResult { stdout: output } }
 
-const town = "--equipment equipment.csv --lines lines.csv"
-
-fn with_example(scene: fn()) {
-  files = [
-    ("equipment.csv", example_equipment.bytes),
-    ("lines.csv", example_lines.bytes),
-    ("reports.csv", example_reports.bytes),
-  ]
-  scenarios.run(main, autostart: false, files: files, scene)
-}
-
-fn summary(options: Str) -> Text {
-  run_command("{town} reports.csv {options}").stdout.cut('\n').0
-}
-
 pub fn refusal(exit_code: u8, message: Str) -> CommandResult {
   CommandResult { exit_code, stderr: "outages: {message}\n" }
-}
-
-test "the example, from a file or from standard input" with scenarios {
-  with_example(() => {
-    expected = CommandResult { stdout: example_findings }
-    expect run_command("{town} reports.csv") == expected
-    expect run_command(town, input: example_reports) == expected
-    expect run_command("{town} -", input: example_reports) == expected
-  })
-}
-
-test "bad input is reported with its file and line, and nothing is printed" with scenarios {
-  with_example(() => {
-    expect run_command("{town} absent") == refusal(2, `"absent": no such file or folder`)
-    expect run_command(town, input: example_reports.replace("L03", "L99"))
-      == refusal(1, `standard input:5: unknown line "L99"`)
-
-    write_file("lines.csv", [0xff])
-    expect run_command("{town} reports.csv") == refusal(1, "lines.csv: isn't UTF-8")
-
-    write_file("equipment.csv", example_equipment + "POLE-1,CAB-QUAY\n")
-    expect run_command("{town} reports.csv")
-      == refusal(1, `equipment.csv:9: equipment "POLE-1" is listed twice`)
-  })
-}
-
-test "from untidy files, the JSON and the text both say what the model does" (seed: u64)
-    with scenarios {
-  var rng = random.new(seed)
-  export = Export.of(
-    if each(false, true) { Town.random_traced(edit rng) } else { Town.random(edit rng) },
-    edit rng,
-  )
-  with_example(() => {
-    write_file("equipment.csv", Export.equipment_csv(edit rng))
-    write_file("lines.csv", export.lines_csv(edit rng))
-    write_file("reports.csv", export.reports_csv(edit rng))
-    command = "{town} reports.csv {export.options()}"
-
-    as_json = run_command("{command} --json")
-    expect as_json.exit_code == 0 and as_json.stderr == ""
-    document = json.decode_strict<Document>(as_json.stdout)
-    export.expect_findings(document)
-
-    as_text = run_command(command)
-    expect as_text.exit_code == 0 and as_text.stderr == ""
-    expect as_text.stdout.lines().map(line => line.words().list().join(" ")) == document.lines()
-  })
-}
-
-test "with --skip-copies, a town prints the same with any copies or none" (seed: u64)
-    with scenarios {
-  var rng = random.new(seed)
-  export = Export.of(
-    if each(false, true) { Town.random_traced(edit rng) } else { Town.random(edit rng) },
-    edit rng,
-  )
-  with_example(() => {
-    write_file("equipment.csv", Export.equipment_csv(edit rng))
-    write_file("lines.csv", export.lines_csv(edit rng))
-    reports = export.reports_csv(edit rng)
-    with_copies = export.reports_csv(edit rng, max_copies: 3)
-    for format in ["", "--json"] {
-      command = "{town} {export.options()} {format}"
-      usual = run_command(command, input: reports)
-      expect usual.exit_code == 0 and usual.stderr == ""
-      expect run_command("{command} --skip-copies", input: reports) == usual
-      expect run_command("{command} --skip-copies", input: with_copies) == usual
-    }
-  })
-}
-
-fn with_hamlet(reports: Str, scene: fn()) {
-  with_example(() => {
-    write_file("equipment.csv", "equipment,parent\nEX,\nCAB-A,EX\nCAB-B,EX\n")
-    write_file("lines.csv", hamlet.lines)
-    write_file("reports.csv", reports)
-    scene()
-  })
-}
-
-fn expect_skipped(reports: Str, options: Str, expected: Str) {
-  with_hamlet(reports, () => {
-    command = "{town} --skip-copies {options}"
-    expect run_command("{command} reports.csv") == CommandResult { stdout: expected }
-    expect run_command(command, input: reports) == CommandResult { stdout: expected }
-  })
-}
-
-test "the reports where two exports overlap are listed and counted once" with scenarios {
-  reports = """
-    report,time,line
-    R1,2027-01-08T09:02:00Z,L1
-    R2,2027-01-08T09:06:00Z,L2
-    R3,2027-01-08T09:10:00Z,L5
-    R2,2027-01-08T09:06:00Z,L2
-    R3,2027-01-08T09:10:00Z,L5
-    R4,2027-01-08T09:20:00Z,L3
-    R5,2027-01-08T09:41:00Z,L4
-
-    """
-  expected = """
-    5 reports: 4 in 1 outage, 1 isolated
-
-    Outage 1
-      Start      2027-01-08T09:02:00Z
-      Area       within 116 m of 50.7267, -3.52578
-      Equipment  CAB-A
-      4 reports about 4 lines
-        R1  2027-01-08T09:02:00Z  L1
-        R2  2027-01-08T09:06:00Z  L2
-        R4  2027-01-08T09:20:00Z  L3
-        R5  2027-01-08T09:41:00Z  L4
-
-    Isolated
-        R3  2027-01-08T09:10:00Z  L5
-
-    """
-  expect_skipped(reports, "", expected)
-}
-
-test "a copy may differ in its spaces, its offset and the columns that are ignored" with scenarios {
-  reports = """
-    report,time,line,status
-    R1,2027-01-08T09:02:00Z,L1,open
-    R2,2027-01-08T09:06:00Z,L2,open
-    R4,2027-01-08T09:20:00Z,L3,open
-     R1 ,2027-01-08T10:02:00+01:00,L1,assigned
-    R1,2027-01-08T09:02:00Z,L1,closed
-
-    """
-  expected = """
-    3 reports: 3 in 1 outage, 0 isolated
-
-    Outage 1
-      Start      2027-01-08T09:02:00Z
-      Area       within 103 m of 50.72647, -3.52617
-      Equipment  CAB-A
-      3 reports about 3 lines
-        R1  2027-01-08T09:02:00Z  L1
-        R2  2027-01-08T09:06:00Z  L2
-        R4  2027-01-08T09:20:00Z  L3
-
-    """
-  expect_skipped(reports, "", expected)
-}
-
-test "rows with different names are never copies, even if only the case differs" with scenarios {
-  reports = """
-    report,time,line
-    R1,2027-01-08T09:02:00Z,L1
-    r1,2027-01-08T09:02:00Z,L1
-    R9,2027-01-08T09:02:00Z,L1
-    R1,2027-01-08T09:02:00Z,L1
-    R2,2027-01-08T09:06:00Z,L2
-    R2,2027-01-08T09:06:00Z,L2
-
-    """
-  expected = """
-    4 reports: 0 in 0 outages, 4 isolated
-
-    Isolated
-        R1  2027-01-08T09:02:00Z  L1
-        R9  2027-01-08T09:02:00Z  L1
-        r1  2027-01-08T09:02:00Z  L1
-        R2  2027-01-08T09:06:00Z  L2
-
-    """
-  expect_skipped(reports, "", expected)
-}
-
-test "copies are skipped with --trace and in the JSON" with scenarios {
-  reports = """
-    report,time,line
-    R1,2027-01-08T09:02:00Z,L1
-    R2,2027-01-08T09:06:00Z,L2
-    R3,2027-01-08T09:10:00Z,L5
-    R4,2027-01-08T09:20:00Z,L3
-    R6,2027-01-08T11:00:00Z,L4
-    R4,2027-01-08T09:20:00Z,L3
-    R6,2027-01-08T11:00:00Z,L4
-
-    """
-  expected = `{"outages":[{"start":"2027-01-08T09:02:00Z",`
-    + `"area":{"latitude":50.7267000,"longitude":-3.5257800,"radius_meters":116},`
-    + `"equipment":"CAB-A","subscribers":4,"line_count":4,"reports":[`
-    + `{"report":"R1","time":"2027-01-08T09:02:00Z","line":"L1"},`
-    + `{"report":"R2","time":"2027-01-08T09:06:00Z","line":"L2"},`
-    + `{"report":"R4","time":"2027-01-08T09:20:00Z","line":"L3"},`
-    + `{"report":"R6","time":"2027-01-08T11:00:00Z","line":"L4"}]}],`
-    + `"isolated":[{"report":"R3","time":"2027-01-08T09:10:00Z","line":"L5"}]}`
-    + "\n"
-  expect_skipped(reports, "--trace --json", expected)
-}
-
-const two_reports = "report,time,line\nR1,2027-01-08T09:02:00Z,L1\nR2,2027-01-08T09:06:00Z,L2\n"
-const three_reports = two_reports + "R4,2027-01-08T09:20:00Z,L3\n"
-
-test "without --skip-copies, a copy is refused" with scenarios {
-  with_hamlet(three_reports + "R2,2027-01-08T09:06:00Z,L2\n", () => {
-    expect run_command("{town} reports.csv")
-      == refusal(1, `reports.csv:5: report "R2" is listed twice`)
-  })
-}
-
-test "--skip-copies doesn't apply to lines or equipment" with scenarios {
-  with_hamlet(three_reports, () => {
-    command = "{town} reports.csv --skip-copies"
-    write_file("lines.csv", hamlet.lines + "L6,50.7132,-3.5196,CAB-B\n")
-    expect run_command(command) == refusal(1, `lines.csv:8: line "L6" is listed twice`)
-
-    write_file("equipment.csv", "equipment,parent\nEX,\nEX,\n")
-    expect run_command(command) == refusal(1, `equipment.csv:3: equipment "EX" is listed twice`)
-  })
-}
-
-test "a mistake in a copy stops the run" with scenarios {
-  with_hamlet(two_reports + "R1,2027-01-08T09:02:00,L1\n", () => {
-    expect run_command("{town} reports.csv --skip-copies") == refusal(
-      1,
-      `reports.csv:4: time "2027-01-08T09:02:00" isn't a time such as 2027-01-08T09:30:00Z`,
-    )
-  })
-}
-
-// Keeping the first R4 would give an outage in one order, and none in the other.
-test "the order of two rows that disagree can't decide whether there's an outage" with scenarios {
-  (near, far) = ("R4,2027-01-08T09:20:00Z,L3\n", "R4,2027-01-08T09:20:00Z,L5\n")
-  with_hamlet(two_reports + each(near + far, far + near), () => {
-    expect run_command("{town} reports.csv --skip-copies")
-      == refusal(1, `reports.csv:5: report "R4" is listed twice, with a different time or line`)
-  })
-}
-
-const stray_quotes = "stray quotes, such as ditto marks, seem to join this row to a later one"
-
-test "two ditto marks can't hide the example's last report" with scenarios {
-  rows = example_reports.lines().map(row => match row.cut(',').0 {
-    "report" => "{row},note\n"
-    "R11" | "R12" => "{row},\"\n"
-    else => "{row},\n"
-  })
-
-  with_example(() => {
-    expect run_command(town, input: rows.join(""))
-      == refusal(1, "standard input:12: {stray_quotes}")
-  })
-}
-
-test "ditto marks are refused in a last column or a middle one, with either line ending"
-    with scenarios {
-  reports = "report,time,line,note\nR1,2027-01-08T09:02:00Z,L1,no sync\n"
-    + "R2,2027-01-08T09:06:00Z,L2,\"\nR3,2027-01-08T09:20:00Z,L3,\"\n"
-  lines = "line,street,latitude,longitude,equipment\r\n"
-    + "L1,Hill Road,50.7260,-3.5270,CAB-A\r\nL2,Mill Lane,50.7263,-3.5264,CAB-A\r\n"
-    + "L3,\",50.7271,-3.5251,CAB-A\r\nL4,\",50.7274,-3.5246,CAB-A\r\n"
-  with_hamlet(reports, () => {
-    expect run_command("{town} reports.csv") == refusal(1, "reports.csv:3: {stray_quotes}")
-
-    write_file("lines.csv", lines)
-    expect run_command(town, input: three_reports) == refusal(1, "lines.csv:4: {stray_quotes}")
-  })
-}
-
-test "other notes may have several lines, commas and quotes" with scenarios {
-  reports = "report,time,line,note\nR1,2027-01-08T09:02:00Z,L1,\"\nno sync, twice\n\"\n"
-    + "R2,2027-01-08T09:06:00Z,L2,\"no sync\nthanks,\"\nR3,2027-01-08T09:20:00Z,L3,\"\"\"\"\n"
-    + "R4,2027-01-08T09:25:00Z,L4,\", again,\"\n"
-  expected = """
-    4 reports: 4 in 1 outage, 0 isolated
-
-    Outage 1
-      Start      2027-01-08T09:02:00Z
-      Area       within 116 m of 50.7267, -3.52578
-      Equipment  CAB-A
-      4 reports about 4 lines
-        R1  2027-01-08T09:02:00Z  L1
-        R2  2027-01-08T09:06:00Z  L2
-        R3  2027-01-08T09:20:00Z  L3
-        R4  2027-01-08T09:25:00Z  L4
-
-    """
-  with_hamlet(reports, () => {
-    expect run_command("{town} reports.csv") == CommandResult { stdout: expected }
-  })
-}
-
-test "a no-break space or a byte order mark doesn't make a copy another report" with scenarios {
-  name = each("R02\u{a0}", "\u{feff}R02")
-  with_example(() => {
-    reports = example_reports + "{name},2027-01-08T09:02:00Z,L02\n"
-    expect run_command("{town} --skip-copies", input: reports)
-      == CommandResult { stdout: example_findings }
-  })
-}
-
-test "invisible spaces are dropped around any cell, and from the row that's kept" with scenarios {
-  reports = "report,time,line\nR1,2027-01-08T09:02:00Z,L1\nR2\u{a0},2027-01-08T09:06:00Z,L2\n"
-    + "\u{feff}R1,2027-01-08T09:02:00Z,L1\nR2,2027-01-08T09:06:00Z,L2\n"
-    + "R3,2027-01-08T09:20:00Z, \u{a0}L3\u{a0} \n"
-  expected = """
-    3 reports: 3 in 1 outage, 0 isolated
-
-    Outage 1
-      Start      2027-01-08T09:02:00Z
-      Area       within 103 m of 50.72647, -3.52617
-      Equipment  CAB-A
-      3 reports about 3 lines
-        R1  2027-01-08T09:02:00Z  L1
-        R2  2027-01-08T09:06:00Z  L2
-        R3  2027-01-08T09:20:00Z  L3
-
-    """
-  expect_skipped(reports, "", expected)
 }
 
 // This one is here because the constants are private.
