@@ -191,3 +191,45 @@ test "an outage that's too far away to be taken in has its own turn" with scenar
     """
   expect files.with_calls(calls).run("--trace") == success(expected)
 }
+
+test "an outage isn't taken in if just one of its lines is beyond 100 km" with scenarios {
+  lines = """
+    line,latitude,longitude,equipment
+    L1,50.0000,-3.5200,CAB-A
+    L2,50.0002,-3.5200,CAB-A
+    L3,50.0004,-3.5200,CAB-A
+    L4,50.0006,-3.5200,CAB-A
+    F1,50.8984,-3.5200,CAB-A
+    F2,50.8988,-3.5200,CAB-A
+    F3,50.8998,-3.5200,CAB-A
+
+    """
+  calls =
+    "R1 09:00 L1, R2 09:02 L2, R3 09:04 L3, R4 09:06 L4, R5 09:10 F1, R6 09:12 F2, R7 09:14 F3"
+  expected = """
+    7 reports: 7 in 2 outages, 0 isolated
+
+    Outage 1
+      Start      2027-01-08T09:00:00Z
+      Area       within 34 m of 50.0003, -3.52
+      Equipment  CAB-A
+      Serves     7 subscribers
+      4 reports about 4 lines
+        R1  2027-01-08T09:00:00Z  L1
+        R2  2027-01-08T09:02:00Z  L2
+        R3  2027-01-08T09:04:00Z  L3
+        R4  2027-01-08T09:06:00Z  L4
+
+    Outage 2
+      Start      2027-01-08T09:10:00Z
+      Area       within 89 m of 50.899, -3.52
+      Equipment  CAB-A
+      Serves     7 subscribers
+      3 reports about 3 lines
+        R5  2027-01-08T09:10:00Z  F1
+        R6  2027-01-08T09:12:00Z  F2
+        R7  2027-01-08T09:14:00Z  F3
+
+    """
+  expect Files { ..hamlet, lines }.with_calls(calls).run("--trace") == success(expected)
+}

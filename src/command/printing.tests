@@ -9,7 +9,7 @@ fn with_l07_on_a_mast(files: Files) -> Files {
 }
 
 test "a quiet day" with scenarios {
-  expect Files { ..example, reports: "report,time,line\n" }.pipe()
+  expect Files { ..example, reports: "report,time,line\n" }.pipe(each("", "--trace"))
     == success("0 reports: 0 in 0 outages, 0 isolated\n")
 }
 

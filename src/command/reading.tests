@@ -24,6 +24,16 @@ test "a bad row is reported with its file and line, and nothing is printed" with
     == refusal(1, `equipment.csv:9: equipment "POLE-1" is listed twice`)
 }
 
+test "a ring of equipment is refused" with scenarios {
+  expect Files { ..hamlet, equipment: "equipment,parent\nEX,CAB-A\nCAB-A,EX\n" }.run()
+    == refusal(1, `equipment.csv:2: equipment "EX" is upstream of itself`)
+}
+
+test "a line's name has to match in case" with scenarios {
+  expect hamlet.with_calls("R1 09:00 L1, R2 09:05 l1").run()
+    == refusal(1, `reports.csv:3: unknown line "l1"`)
+}
+
 const stray_quotes = "stray quotes, such as ditto marks, seem to join this row to a later one"
 
 test "two ditto marks can't hide the example's last report" with scenarios {
