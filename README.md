@@ -195,5 +195,5 @@ right outages, and misses none, is only tested.
 
 Random towns go through the whole command as untidy CSV files, with and without `--trace`, and both
 outputs are compared with the plain model in src/model.tests. With `--skip-copies`, they have to print
-the same with random copies or none. test/large.sh, test/quiet.sh, test/storm.sh and test/trickle.sh run
+the same with random copies or none. test/large.sh, test/scattered.sh and test/storm.sh run
 a million lines through the built program.

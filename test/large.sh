@@ -2,16 +2,11 @@
 # A region of a million lines, 20 m apart, with a trickle of 100,000 unrelated calls over four weeks.
 # A cabinet's 100 lines fail on the 5th, and an exchange's 40,000 on the 9th, and all of them call.
 set -eu
+. "$(dirname "$0")/common.sh"
 
-awk 'function report(second, line) {
-  printf "R%d,2027-01-%02dT%02d:%02d:%02dZ,L%d\n", ++reports, 1 + int(second / 86400),
-    int(second / 3600) % 24, int(second / 60) % 60, second % 60, line > "reports.csv"
-}
-
-BEGIN {
+awk 'BEGIN {
   print "equipment,parent" > "equipment.csv"
   print "line,latitude,longitude,equipment" > "lines.csv"
-  print "report,time,line" > "reports.csv"
   for (row = 0; row < 1000; row++) for (column = 0; column < 1000; column++) {
     line = row * 1000 + column
     cabinet = "CAB-" int(row / 10) "-" int(column / 10)
@@ -19,14 +14,14 @@ BEGIN {
     if (row % 10 == 0 && column % 10 == 0) print cabinet "," exchange > "equipment.csv"
     if (row % 200 == 0 && column % 200 == 0) print exchange "," > "equipment.csv"
     printf "L%d,52.%05d,1.%05d,%s\n", line, row * 18, column * 29, cabinet > "lines.csv"
-    if (cabinet == "CAB-7-7") report(4.5 * 86400 + (row % 10) * 60, line)
-    if (exchange == "EX-2-3") report(8.5 * 86400 + (line * 7) % 3600, line)
+    if (cabinet == "CAB-7-7") print 4.5 * 86400 + (row % 10) * 60, line
+    if (exchange == "EX-2-3") print 8.5 * 86400 + (line * 7) % 3600, line
   }
+}' > calls
+scattered_calls 100000 24 618033 >> calls
+write_reports < calls
 
-  for (call = 0; call < 100000; call++) report(call * 24, (call * 618033) % 1000000)
-}'
-
-"$PROGRAM" --equipment equipment.csv --lines lines.csv reports.csv > out
+outages reports.csv > out
 grep -v '^    R' out > summary
 
 # Sixteen calls of the trickle fall in the second outage. One is its first report, and two are from
@@ -51,10 +46,10 @@ END
 
 # Two exports of the same reports, joined under one header.
 { cat reports.csv; tail -n +2 reports.csv; } > twice.csv
-"$PROGRAM" --equipment equipment.csv --lines lines.csv twice.csv --skip-copies > skipped
+outages twice.csv --skip-copies > skipped
 cmp out skipped
 
-"$PROGRAM" --equipment equipment.csv --lines lines.csv reports.csv --trace > out
+outages reports.csv --trace > out
 grep -v '^    R' out > summary
 
 # The two strays leave, so the exchange is named. Its last report is at 13:24, and it takes in the
@@ -79,5 +74,5 @@ Outage 2
 Isolated
 END
 
-"$PROGRAM" --equipment equipment.csv --lines lines.csv --trace --skip-copies < twice.csv > skipped
+outages --trace --skip-copies < twice.csv > skipped
 cmp out skipped
