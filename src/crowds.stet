@@ -1,45 +1,21 @@
 // Decides which reports are neighbors, and which have a crowd around them.
 import ./census { Census }
 import ./geo { Point, are_within, squared_distance }
-import ./grid { Grid, Radius }
+import ./grid { Grid }
 import ./network { Line, Report }
-import ./rules { Region }
-
-pub type Window = Duration where it >= 0s, "can't be negative"
-pub type CrowdSize = Int where it >= 2  // One line is never a crowd.
-pub type Percent = Decimal(2) where 0 <= it <= 100
-
-const whole = 10_000  // 100%, in the units of a Percent.
-
-pub data Thresholds { radius: Radius, window: Window, min_lines: CrowdSize, share: Percent }
-
-// Whether this many lines are a crowd in a neighborhood of this many subscribers. The share's
-// units are hundredths of a percent.
-pub spec fn Thresholds.is_crowd(self, lines: Int, subscribers: Int) -> Bool {
-  lines >= @min_lines and lines * 100 * 100 >= subscribers * @share.units
-}
+import ./rules { Region, is_crowd }
+import ./thresholds { Thresholds, whole }
 
 // The fewest subscribers among whom this many lines aren't a crowd, or none if they always are.
-fn Thresholds.too_many_subscribers(self, lines: Size) -> Int? {
+fn too_many_subscribers(thresholds: Thresholds, lines: Size) -> Int? {
   claim every subscribers: Size {
-    @is_crowd(lines, subscribers)
+    is_crowd(thresholds, lines, subscribers)
       == if result is some(too_many) { subscribers < too_many } else { true }
   }
 
-  if lines < @min_lines { return 0 }
-  if @share == 0 { return none }
-  lines * whole / @share.units + 1
-}
-
-// Where subscribers are denser, it never takes fewer lines to make a crowd.
-pub proof fn density_raises_the_bar(
-  thresholds: Thresholds,
-  lines: Size,
-  sparse: Size,
-  dense: Size,
-) {
-  require sparse <= dense
-  claim if thresholds.is_crowd(lines, dense) { thresholds.is_crowd(lines, sparse) }
+  if lines < thresholds.min_lines { return 0 }
+  if thresholds.share == 0 { return none }
+  lines * whole / thresholds.share.units + 1
 }
 
 // Reports are referred to by their index here.
@@ -192,6 +168,6 @@ pub fn Neighborhoods.has_crowd(self, at: Size) -> Bool {
   require at < @reports.size
   claim result == @is_core(at)
 
-  too_many = @thresholds.too_many_subscribers(@count_reported_lines(at)) else return true
+  too_many = too_many_subscribers(@thresholds, @count_reported_lines(at)) else return true
   not @has_subscribers(at, too_many)
 }

@@ -8,7 +8,7 @@ fn crowds(distances: [Int], reports: [Report]) -> List<Bool> {
 }
 
 test "the share of subscribers is rounded up, and never goes below the minimum" {
-  expect [2, 3, 4, 99, 100].map(lines => usual.too_many_subscribers(lines))
+  expect [2, 3, 4, 99, 100].map(lines => too_many_subscribers(usual, lines))
     == [0, 31, 41, 991, 1001]
 }
 

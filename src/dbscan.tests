@@ -1,5 +1,5 @@
-import ./crowds { CrowdSize, Thresholds }
 import ./street { call, lines_at }
+import ./thresholds { CrowdSize, Thresholds }
 
 // The labels when a line at each distance calls, one after another.
 fn labels_of(distances: [Int], min_lines: CrowdSize, minutes_apart: Int = 1) -> List<Label?> {

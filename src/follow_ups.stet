@@ -1,11 +1,11 @@
 // The last step of tracing: an outage takes in the later calls about the equipment that it names.
-import ./crowds { Percent, Thresholds, Window }
 import ./equipment { Equipment }
 import ./geo { Meters, Point, are_within }
 import ./network { Network, Report }
 import ./outages { Findings, Outage, is_in_order, serves_all }
 import ./rules { squared_gap }
 import ./silences { is_silent_after, is_unbroken }
+import ./thresholds { Percent, Thresholds, Window, meets_share }
 
 part proofs/follow_ups
 
@@ -47,8 +47,7 @@ fn Case.of_outage(
   }
 
   Outage { reports, line_count, start, piece, .. } = outage
-  is_large_enough =
-    piece is some(named) and line_count * 100 * 100 >= subscribers[named] * share.units
+  is_large_enough = piece is some(named) and meets_share(line_count, subscribers[named], share)
   last = reports[reports.size - 1].time
   origin = network.lines[reports[0].line].point
   Case { reports, start, origin, piece, span_end: if is_large_enough { last + hold } else { none } }

@@ -13,7 +13,8 @@ pub data Position { latitude: Latitude, longitude: Longitude }
 
 // A distance in a straight line.
 pub type Meters = Int where 0 <= it <= max_meters
-pub const max_meters = 30_000_000  // No two points are farther apart than this.
+pub type Radius = Int where 1 <= it <= max_meters
+const max_meters = 30_000_000  // No two points are farther apart than this.
 
 // Centimeters from the earth's center, along one axis.
 pub type Coordinate = Int where -earth_radius_cm <= it <= earth_radius_cm

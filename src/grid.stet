@@ -1,8 +1,6 @@
 // Finds the points near a place without looking at them all. Space is cut into cubes as wide as the
 // radius, so whatever is near a point is in its cube or in one of the 26 that touch it.
-import ./geo { Point, are_within, centimeters, max_meters }
-
-pub type Radius = Int where 1 <= it <= max_meters
+import ./geo { Point, Radius, are_within, centimeters }
 
 data Cube { x: Int, y: Int, z: Int }
 

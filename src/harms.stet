@@ -1,9 +1,9 @@
 // What must never happen to someone who acts on the findings. These don't restate how clusters are
 // grown, so they'd catch a mistake in those rules as well as in the code.
-import ./crowds { Thresholds }
 import ./network { Line, Network, Report }
 import ./outages { Findings, find, is_alone, is_cluster }
-import ./rules { Region }
+import ./rules { Region, is_crowd }
+import ./thresholds { Thresholds }
 
 part proofs/harms
 
@@ -128,6 +128,17 @@ spec fn is_on_one_side(members: [Report], side: [Report]) -> Bool {
   every a in members {
     every b in members { side.has(a) == side.has(b) }
   }
+}
+
+// Where subscribers are denser, it never takes fewer lines to make a crowd.
+pub proof fn density_raises_the_bar(
+  thresholds: Thresholds,
+  lines: Size,
+  sparse: Size,
+  dense: Size,
+) {
+  require sparse <= dense
+  claim if is_crowd(thresholds, lines, dense) { is_crowd(thresholds, lines, sparse) }
 }
 
 // Subscribers who don't call can never turn the same reports into a crowd.

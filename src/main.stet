@@ -4,13 +4,13 @@
 import cli
 import io
 import system
-import ./crowds { CrowdSize, Percent, Thresholds, Window }
-import ./grid { Radius }
+import ./geo { Radius }
 import ./input
 import ./outages
 import ./output
 import ./sheet { Mistake }
 import ./strays { Agreement }
+import ./thresholds { CrowdSize, Percent, Thresholds, Window }
 import ./tracing { Tracing }
 
 // Groups fault reports by place and time, to tell shared outages from isolated problems.

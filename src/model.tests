@@ -1,11 +1,11 @@
 // Compares `outages.find` and `tracing.find` with a slow, plain version of the rules, on small
 // random towns.
 import random { Rng }
-import ./crowds { Percent, Thresholds }
 import ./equipment { Equipment }
 import ./geo { Point }
 import ./network { Line, Network, Report }
 import ./outages { Findings }
+import ./thresholds { Percent, Thresholds }
 import ./tracing { Tracing }
 
 // `route` lists a home's equipment, from the nearest up.

@@ -1,10 +1,11 @@
 // Sorts the reports into shared outages and isolated problems, and describes each outage.
-import ./crowds { Neighborhoods, Thresholds }
+import ./crowds { Neighborhoods }
 import ./dbscan { Label }
 import ./geo { Circle }
 import ./network { Network, Report }
 import ./rules { Region }
 import ./silences { has_unbroken_labels, is_silent_after, is_unbroken }
+import ./thresholds { Thresholds }
 
 part proofs/outages
 

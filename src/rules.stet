@@ -1,8 +1,8 @@
 // The rules for grouping reports, in terms of the input alone. Nothing here runs or calls the code
 // that does: these are the definitions that the code is proved to follow.
-import ./crowds { Thresholds }
 import ./geo { Point }
 import ./network { Line, Report }
+import ./thresholds { Thresholds }
 
 // `homes` has the place of each subscriber's line.
 pub spec data Region { homes: List<Point>, reports: List<Report>, thresholds: Thresholds }
@@ -43,10 +43,16 @@ pub spec fn Region.lines_reported_near(self, report: Report) -> Int {
   range_list(0, @homes.size).count(line => @is_reported_near(report, line))
 }
 
+// Whether this many lines are a crowd in a neighborhood of this many subscribers. The share's
+// units are hundredths of a percent.
+pub spec fn is_crowd(thresholds: Thresholds, lines: Int, subscribers: Int) -> Bool {
+  lines >= thresholds.min_lines and lines * 100 * 100 >= subscribers * thresholds.share.units
+}
+
 pub spec fn Region.has_crowd(self, report: Report) -> Bool {
   opaque
 
-  @thresholds.is_crowd(@lines_reported_near(report), @subscribers_near(report))
+  is_crowd(@thresholds, @lines_reported_near(report), @subscribers_near(report))
 }
 
 pub spec fn Region.are_linked(self, a: Report, b: Report) -> Bool {

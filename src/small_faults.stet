@@ -1,10 +1,11 @@
 // The second step of tracing: a few calls that are lost among their neighbors can still be a crowd
 // among the lines on their own piece of equipment.
-import ./crowds { Neighborhoods, Thresholds }
+import ./crowds { Neighborhoods }
 import ./dbscan
 import ./network { Network, Report }
 import ./outages { Findings, is_in_order }
 import ./silences { is_unbroken }
+import ./thresholds { Thresholds }
 
 // Groups the reports as though `lines` were the only subscribers. Both lists are in order.
 fn group_among(

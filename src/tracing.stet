@@ -1,11 +1,12 @@
 // What --trace does: it groups the reports as usual, and then traces each outage to its equipment.
-import ./crowds { Neighborhoods, Thresholds, Window }
+import ./crowds { Neighborhoods }
 import ./follow_ups
 import ./network { Network, Report }
 import ./outages { Findings, Outage }
 import ./silences { is_unbroken }
 import ./small_faults
 import ./strays { Agreement }
+import ./thresholds { Thresholds, Window }
 
 pub data Tracing { agree: Agreement, hold: Window }
 
