@@ -1,14 +1,12 @@
 // DBSCAN. Core reports that are neighbors grow into one cluster. Any other report joins the cluster
 // of its nearest core neighbor, or is noise if it has none.
 import ./crowds { Neighborhoods }
+import ./labels { Label }
 import ./network { Report }
 import ./rules { Region }
 import ./silences { has_unbroken_labels, is_bridged }
 
 part proofs/dbscan
-
-// A cluster's label is the index of its first core report. Noise has none.
-pub type Label = Size
 
 pub spec fn are_linked(nearby: Neighborhoods, a: Int, b: Int) -> Bool {
   nearby.are_neighbors(a, b) and nearby.is_core(a) and nearby.is_core(b)
@@ -160,7 +158,8 @@ pub spec fn follows_rules(region: Region, labels: [Label?]) -> Bool {
   }
 }
 
-// Returns each report's label.
+// Returns each report's label, which is the index of its cluster's first core report. Noise has
+// none.
 pub fn cluster(nearby: Neighborhoods) -> List<Label?> {
   claim result.size == nearby.reports.size
   claim follows_rules(nearby.region(), result)

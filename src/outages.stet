@@ -1,10 +1,11 @@
 // Sorts the reports into shared outages and isolated problems, and describes each outage.
 import ./crowds { Neighborhoods }
-import ./dbscan { Label }
+import ./dbscan
 import ./geo { Circle }
-import ./network { Network, Report }
+import ./labels { Label, group_by_label, labeled, labeled_keeps_order, labeled_members }
+import ./network { Network, Report, is_in_order, is_reported, serves_all, start_in_order }
 import ./rules { Region }
-import ./silences { has_unbroken_labels, is_silent_after, is_unbroken }
+import ./silences { is_unbroken, labeled_is_unbroken }
 import ./thresholds { Thresholds }
 
 part proofs/outages
@@ -21,12 +22,6 @@ pub data Findings {
   outages: List<Outage>,            // In order of time.
   isolated: List<Report>,           // In order of time.
   subscribers: List<Size>? = none,  // How many lines each piece serves. Only tracing counts them.
-}
-
-pub spec fn serves_all(network: Network, piece: Int, reports: [Report]) -> Bool {
-  every report in reports {
-    network.lines.get(report.line) is some(line) and network.equipment.serves(piece, line.piece)
-  }
 }
 
 // The equipment that's named serves every line. If any other piece does too, it's farther up.
@@ -60,10 +55,6 @@ pub spec fn Outage.has_tight_radius(self, network: Network) -> Bool {
 
 pub spec fn Outage.counts_each_line_once(self, network: Network) -> Bool {
   @line_count == range_list(0, network.lines.size).count(line => is_reported(@reports, line))
-}
-
-pub spec fn is_reported(reports: [Report], line: Int) -> Bool {
-  any report in reports { report.line == line }
 }
 
 pub spec fn Outage.is_accurate(self, network: Network) -> Bool {
@@ -128,71 +119,13 @@ pub fn Outage.of(network: Network, take reports: List<Report>) -> Outage {
   }
 }
 
-// The reports that have this label, in order.
-spec fn labeled(reports: [Report], labels: [Label?], label: Label?) -> [Report] {
-  last = reports.last() else return []
-  earlier = labeled(reports[..reports.size - 1], labels, label)
-  if labels.get(reports.size - 1) is some(found) and found == label {
-    earlier + [last]
-  } else {
-    earlier
-  }
-}
-
 // The reports with this label are noise, or all about one line.
 spec fn is_no_outage(label: Label?, members: [Report]) -> Bool {
   label is none or every report in members { report.line == members[0].line }
 }
 
-// The reports that have each label. The groups are in the order of their first reports.
-fn group_by_label(reports: [Report], labels: [Label?]) -> Map<Label?, List<Report>> {
-  require labels.size == reports.size
-  claim every report: Report {
-    result.values().sum(group => group.count_of(report)) == reports.count_of(report)
-  }
-
-  claim every label, group in result { group == labeled(reports, labels, label) }
-  claim if is_in_order(reports) { start_in_order(result.values()) }
-
-  var groups = Map<Label?, List<Report>>()
-  for at, label in labels {
-    invariant every report: Report {
-      groups.values().sum(group => group.count_of(report)) == reports[..at].count_of(report)
-    }
-
-    invariant every key: Label? {
-      (groups.get(key) else []) == labeled(reports[..at], labels, key)
-    }
-
-    invariant every group in groups.values() {
-      not group.is_empty() and reports[..at].has(group[0])
-    }
-
-    invariant if is_in_order(reports) { start_in_order(groups.values()) }
-
-    groups.get_or_insert(label, []).push(reports[at])
-  }
-
-  groups
-}
-
 pub spec fn Findings.times_listed(self, report: Report) -> Int {
   @outages.sum(outage => outage.reports.count_of(report)) + @isolated.count_of(report)
-}
-
-pub spec fn is_in_order(reports: [Report]) -> Bool {
-  every j in 0..reports.size {
-    every i in 0..j { reports[i] <= reports[j] }
-  }
-}
-
-// The groups are in the order of their first reports.
-pub spec fn start_in_order(groups: [List<Report>]) -> Bool {
-  every j in 0..groups.size {
-    every i in 0..j {
-      groups[i].first() is some(a) and groups[j].first() is some(b) and a <= b
-    }
-  }
 }
 
 pub spec fn Findings.are_in_order(self) -> Bool {

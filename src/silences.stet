@@ -1,7 +1,6 @@
 // A silence is the time from one report to the next. An outage never has a long one.
-import ./dbscan { Label }
-import ./network { Report }
-import ./outages { is_in_order }
+import ./labels { Label, labeled, labeled_members }
+import ./network { Report, is_in_order }
 
 part proofs/silences
 

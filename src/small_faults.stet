@@ -2,8 +2,8 @@
 // among the lines on their own piece of equipment.
 import ./crowds { Neighborhoods }
 import ./dbscan
-import ./network { Network, Report }
-import ./outages { Findings, is_in_order }
+import ./network { Network, Report, is_in_order }
+import ./outages { Findings }
 import ./silences { is_unbroken }
 import ./thresholds { Thresholds }
 
@@ -29,7 +29,7 @@ fn group_among(
   labels = dbscan.cluster(nearby)
   proof sorting_keeps_times(renumbered)
   proof silences.only_times_matter(nearby.reports, reports, labels, thresholds.window)
-  proof outages.labeled_is_unbroken(reports, labels, thresholds.window)
+  proof silences.labeled_is_unbroken(reports, labels, thresholds.window)
   Findings.of_labels(network, reports, labels)
 }
 

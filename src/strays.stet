@@ -1,16 +1,12 @@
 // The first step of tracing: an outage loses the reports that don't share most of its equipment,
 // and comes apart wherever that leaves a long silence.
 import ./crowds { Neighborhoods }
-import ./network { Network, Report }
-import ./outages { Findings, Outage, is_in_order, is_reported }
+import ./network { Network, Report, is_in_order, is_reported, serves_line }
+import ./outages { Findings, Outage }
 import ./silences { is_unbroken }
 
 // A percentage of an outage's lines. It's over half, so that two branches can't both reach it.
 pub type Agreement = Int where 51 <= it <= 100
-
-pub spec fn serves_line(network: Network, piece: Int, line: Int) -> Bool {
-  network.lines.get(line) is some(found) and network.equipment.serves(piece, found.piece)
-}
 
 // Whether a piece serves at least `agree` percent of the outage's lines, each counted once.
 spec fn is_agreed(network: Network, outage: Outage, agree: Agreement, piece: Int) -> Bool {
@@ -98,7 +94,7 @@ pub fn separate(
 
     (staying, strays) = split(network, outage, agree)
     labels = silences.cut(staying, max_silence)
-    proof outages.labeled_is_unbroken(staying, labels, max_silence)
+    proof silences.labeled_is_unbroken(staying, labels, max_silence)
     parts = Findings.of_labels(network, staying, labels)
     findings.outages.extend(parts.outages)
     findings.isolated.extend(parts.isolated)

@@ -1,4 +1,4 @@
-// Why cutting leaves no long silence.
+// Why cutting leaves no long silence, and what follows for the reports that have each label.
 part of silences
 
 // Each report's label is its own index, or else the label of the one just before, which is recent.
@@ -21,4 +21,17 @@ pub proof fn only_times_matter(a: [Report], b: [Report], labels: [Label?], limit
   require a.size == b.size, every at in 0..a.size { a[at].time == b[at].time }
   require has_unbroken_labels(a, labels, limit)
   claim has_unbroken_labels(b, labels, limit)
+}
+
+pub proof fn labeled_is_unbroken(reports: [Report], labels: [Label?], limit: Duration) {
+  require labels.size == reports.size, has_unbroken_labels(reports, labels, limit)
+  claim every label: Label { is_unbroken(labeled(reports, labels, label), limit) }
+
+  prove every label: Label {
+    every from: Int {
+      not is_silent_after(labeled(reports, labels, label), from, limit.micros())
+    }
+  } by {
+    labeled_members(reports, labels, label)
+  }
 }
