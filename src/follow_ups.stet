@@ -1,8 +1,8 @@
 // The last step of tracing: an outage takes in the later calls about the equipment that it names.
 import ./equipment { Equipment }
+import ./findings { Findings, Outage }
 import ./geo { Meters, Point, are_within }
 import ./network { Network, Report, is_in_order, serves_all }
-import ./outages { Findings, Outage }
 import ./rules { squared_gap }
 import ./silences { is_silent_after, is_unbroken }
 import ./thresholds { Percent, Thresholds, Window, meets_share }

@@ -1,8 +1,9 @@
 // What must never happen to someone who acts on the findings. These don't restate how clusters are
 // grown, so they'd catch a mistake in those rules as well as in the code.
+import ./findings { Findings }
 import ./network { Line, Network, Report }
-import ./outages { Findings, find, is_alone, is_cluster }
-import ./rules { Region, is_crowd }
+import ./outages { find }
+import ./rules { Region, is_alone, is_cluster, is_crowd }
 import ./thresholds { Thresholds }
 
 part proofs/harms

@@ -2,9 +2,10 @@
 // random towns.
 import random { Rng }
 import ./equipment { Equipment }
+import ./findings { Findings }
 import ./geo { Point }
 import ./network { Line, Network, Report }
-import ./outages { Findings }
+import ./outages
 import ./thresholds { Percent, Thresholds }
 import ./tracing { Tracing }
 

@@ -1,5 +1,6 @@
 import ./equipment { Equipment }
-import ./geo { Position }
+import ./findings { Outage }
+import ./geo { Circle, Position }
 import ./street { call, lines_at }
 
 const usual = Thresholds { radius: 100, window: 30m, min_lines: 3, share: 0 }

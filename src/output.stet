@@ -3,9 +3,9 @@ import json { Json }
 import printf { replace_control_chars }
 import time { Timestamp }
 import unicode { display_width }
+import ./findings { Findings, Outage }
 import ./geo { Circle, Degrees, Meters }
 import ./network { Network, Report }
-import ./outages { Findings, Outage }
 
 spec fn names_piece(name: Text?, network: Network, outage: Outage) -> Bool {
   index = outage.piece else return name is none

@@ -110,3 +110,22 @@ pub spec fn Region.share_cluster(self, a: Report, b: Report) -> Bool {
     }
   }
 }
+
+// `members` is the whole of one cluster, and nothing else.
+pub spec fn is_cluster(region: Region, members: [Report]) -> Bool {
+  opaque
+
+  every a in members {
+    region.reports.has(a)
+      and every b in region.reports { members.has(b) == region.share_cluster(a, b) }
+  }
+}
+
+// The report is in no cluster, or in one that has no other line.
+pub spec fn is_alone(region: Region, report: Report) -> Bool {
+  opaque
+
+  every other in region.reports {
+    if region.share_cluster(report, other) { other.line == report.line }
+  }
+}

@@ -2,8 +2,8 @@
 // among the lines on their own piece of equipment.
 import ./crowds { Neighborhoods }
 import ./dbscan
+import ./findings { Findings }
 import ./network { Network, Report, is_in_order }
-import ./outages { Findings }
 import ./silences { is_unbroken }
 import ./thresholds { Thresholds }
 

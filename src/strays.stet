@@ -1,8 +1,9 @@
 // The first step of tracing: an outage loses the reports that don't share most of its equipment,
 // and comes apart wherever that leaves a long silence.
 import ./crowds { Neighborhoods }
+import ./findings { Findings, Outage }
 import ./network { Network, Report, is_in_order, is_reported, serves_line }
-import ./outages { Findings, Outage }
+import ./outages
 import ./silences { is_unbroken }
 
 // A percentage of an outage's lines. It's over half, so that two branches can't both reach it.
@@ -81,7 +82,7 @@ pub fn separate(
   claim every outage in result.outages { outage.is_sound(network) }
   claim every outage in result.outages { is_unbroken(outage.reports, max_silence) }
 
-  Findings { outages: grouped, isolated, .. } = Findings.of(network, nearby)
+  Findings { outages: grouped, isolated, .. } = outages.group(network, nearby)
   var pending = grouped, findings = Findings { outages: [], isolated }
   while pending.pop() is some(outage) {
     invariant every other in pending { other.is_sound(network) }
@@ -99,7 +100,7 @@ pub fn separate(
     findings.outages.extend(parts.outages)
     findings.isolated.extend(parts.isolated)
 
-    regrouped = Findings.of(network, nearby.with_reports(strays))
+    regrouped = outages.group(network, nearby.with_reports(strays))
     pending.extend(regrouped.outages)
     findings.isolated.extend(regrouped.isolated)
   }

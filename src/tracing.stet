@@ -1,8 +1,8 @@
 // What --trace does: it groups the reports as usual, and then traces each outage to its equipment.
 import ./crowds { Neighborhoods }
+import ./findings { Findings, Outage }
 import ./follow_ups
 import ./network { Network, Report }
-import ./outages { Findings, Outage }
 import ./silences { is_unbroken }
 import ./small_faults
 import ./strays { Agreement }
