@@ -2,7 +2,7 @@
 import ./census { Census }
 import ./geo { Point, are_within, squared_distance }
 import ./grid { Grid }
-import ./network { Line, Report }
+import ./network { Line, Report, different_lines }
 import ./rules { Region, is_crowd }
 import ./thresholds { Thresholds, whole }
 
@@ -133,35 +133,13 @@ fn Neighborhoods.count_reported_lines(self, at: Size) -> Size {
   claim result == @region().lines_reported_near(@reports[at])
 
   neighbors = @neighbors(at)
-  lines = Set.of(neighbors.map(other => @reports[other].line))
+  lines = different_lines(neighbors.map(other => @reports[other].line))
   spec report = @reports[at]
   spec total = @subscribers.points.size
   prove every other in neighbors { lines.has(@reports[other].line) }
   prove every line in 0..total { lines.has(line) == @region().is_reported_near(report, line) }
-  proof size_is_count(lines.keys(), total, line => @region().is_reported_near(report, line))
+  prove network.are_picked(lines.keys(), total, line => @region().is_reported_near(report, line))
   lines.size
-}
-
-// A list that has each wanted line once, and nothing else, is as long as there are wanted lines.
-pub proof fn size_is_count(found: [Size], total: Size, is_wanted: fn(Int) -> Bool) {
-  require found.all_distinct(line => line), every line in found { line < total }
-  require every line in 0..total { found.has(line) == is_wanted(line) }
-  claim found.size == range_list(0, total).count(is_wanted)
-
-  counts_agree_below(found, total, is_wanted)
-}
-
-proof fn counts_agree_below(found: [Size], end: Size, is_wanted: fn(Int) -> Bool) {
-  require found.all_distinct(line => line)
-  require every line in 0..end { found.has(line) == is_wanted(line) }
-  claim found.count(line => line < end) == range_list(0, end).count(is_wanted)
-
-  if end > 0 {
-    last: Size = end - 1
-    counts_agree_below(found, last, is_wanted)
-    prove found.count(line => line < end) == found.count(line => line < last) + found.count_of(last)
-    prove found.count_of(last) == if is_wanted(last) { 1 } else { 0 }
-  }
 }
 
 pub fn Neighborhoods.has_crowd(self, at: Size) -> Bool {

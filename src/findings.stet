@@ -1,5 +1,4 @@
 // What the command finds: outages and isolated reports, and what has to be true of them.
-import ./crowds
 import ./geo { Circle }
 import ./labels { Label, group_by_label, labeled, labeled_keeps_order }
 import ./network { Network, Report, is_in_order, is_reported, serves_all, start_in_order }
@@ -71,9 +70,8 @@ pub fn Outage.of(network: Network, take reports: List<Report>) -> Outage {
   claim result.reports == old reports and result.is_accurate(network)
 
   // Each line is taken once, so that repeat calls don't pull the area toward it.
-  lines = Set.of(reports.map(report => report.line)).keys()
+  lines = network.lines_of(reports)
   prove every report in reports { lines.has(report.line) }
-  proof crowds.size_is_count(lines, network.lines.size, line => is_reported(reports, line))
 
   Outage {
     line_count: lines.size,

@@ -2,6 +2,8 @@
 import ./equipment { Equipment }
 import ./geo { Point }
 
+part proofs/network
+
 // `piece` is the index of the equipment that the line is plugged into.
 pub data Line { name: Text, point: Point, piece: Size }
 
@@ -37,6 +39,41 @@ pub spec fn start_in_order(groups: [List<Report>]) -> Bool {
 
 pub spec fn is_reported(reports: [Report], line: Int) -> Bool {
   any report in reports { report.line == line }
+}
+
+// Each of these lines once, which is how repeat calls come to count once.
+pub fn different_lines(lines: [Size]) -> Set<Size> {
+  claim every line: Size { result.has(line) == lines.has(line) }
+
+  // So counting them is the same as going through all `total` lines, and counting those given.
+  claim every total: Size {
+    if every line in lines { line < total } {
+      are_picked(result.keys(), total, line => any given in lines { given == line })
+    }
+  } by {
+    distinct_are_picked(result.keys(), total, line => any given in lines { given == line })
+  }
+
+  Set.of(lines)
+}
+
+// `found` has each of the first `total` lines that's wanted, once and in any order.
+pub spec fn are_picked(found: [Size], total: Int, is_wanted: fn(Int) -> Bool) -> Bool {
+  opaque
+
+  claim if result { found.size == range_list(0, total).count(is_wanted) }
+
+  is_permutation(found.map(line => Int(line)), range_list(0, total).filter(is_wanted))
+}
+
+// The lines that the reports are about, each once.
+pub fn Network.lines_of(self, reports: [Report]) -> List<Size> {
+  require every report in reports { report.line < @lines.size }
+  claim every report in reports { result.has(report.line) }
+  claim every line in result { is_reported(reports, line) }
+  claim are_picked(result, @lines.size, line => is_reported(reports, line))
+
+  different_lines(reports.map(report => report.line)).keys()
 }
 
 // Whether a piece serves the line that a report is about.

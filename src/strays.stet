@@ -2,7 +2,9 @@
 // and comes apart wherever that leaves a long silence.
 import ./crowds { Neighborhoods }
 import ./findings { Findings, Outage }
-import ./network { Network, Report, is_in_order, is_reported, serves_line }
+import ./network {
+  Network, Report, is_in_order, is_reported, served_lines_are_counted, serves_line,
+}
 import ./outages
 import ./silences { is_unbroken }
 
@@ -26,20 +28,13 @@ fn agreed_piece(network: Network, outage: Outage, agree: Agreement) -> Size? {
     }
   }
 
-  lines = Set.of(outage.reports.map(report => report.line)).keys()
+  lines = network.lines_of(outage.reports)
   ends = lines.map(line => network.lines[line].piece)
-  proof crowds.size_is_count(lines, network.lines.size, line => is_reported(outage.reports, line))
   prove every piece in 0..network.equipment.pieces.size {
     is_agreed(network, outage, agree, piece)
       == (network.equipment.served_count(piece, ends) * 100 >= ends.size * agree)
   } by {
-    spec served = lines.filter(line => serves_line(network, piece, line))
-    crowds.size_is_count(
-      served,
-      network.lines.size,
-      line => is_reported(outage.reports, line) and serves_line(network, piece, line),
-    )
-    prove served.size == network.equipment.served_count(piece, ends)
+    served_lines_are_counted(network, outage.reports, lines, piece)
   }
 
   network.equipment.lowest_serving(ends, (ends.size * agree).ceil_div(100))
