@@ -1,5 +1,5 @@
 // The last step of tracing: an outage takes in the later calls about the equipment that it names.
-import ./equipment { Equipment }
+import ./equipment { serving_is_transitive }
 import ./findings { Findings, Outage }
 import ./geo { Meters, Point, are_within }
 import ./network { Network, Report, is_in_order, serves_all }

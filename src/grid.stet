@@ -2,6 +2,8 @@
 // radius, so whatever is near a point is in its cube or in one of the 26 that touch it.
 import ./geo { Point, Radius, are_within, centimeters }
 
+part proofs/grid
+
 data Cube { x: Int, y: Int, z: Int }
 
 pub type Grid {
@@ -64,22 +66,6 @@ fn cubes_around(center: Point, radius: Radius) -> List<Cube> {
   }
 
   cubes
-}
-
-proof fn near_points_touch(a: Point, b: Point, radius: Radius) {
-  require are_within(a, b, radius)
-  claim cube_of(a, radius).touches(cube_of(b, radius))
-
-  near_on_axis(a.x, b.x, centimeters(radius))
-  near_on_axis(a.y, b.y, centimeters(radius))
-  near_on_axis(a.z, b.z, centimeters(radius))
-}
-
-proof fn near_on_axis(a: Int, b: Int, side: Int) {
-  require side > 0, (a - b) * (a - b) <= side * side
-  claim -1 <= a.floor_div(side) - b.floor_div(side) <= 1
-
-  prove -side <= a - b <= side
 }
 
 pub fn Grid.new(take points: List<Point>, radius: Radius) -> Grid {

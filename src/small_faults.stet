@@ -7,6 +7,8 @@ import ./network { Network, Report, is_in_order }
 import ./silences { is_unbroken }
 import ./thresholds { Thresholds }
 
+part proofs/small_faults
+
 // Groups the reports as though `lines` were the only subscribers. Both lists are in order.
 fn group_among(
   network: Network,
@@ -87,16 +89,4 @@ pub fn find(network: Network, take earlier: Findings, thresholds: Thresholds) ->
   }
 
   findings
-}
-
-proof fn sorting_keeps_times(reports: [Report]) {
-  require every j in 0..reports.size {
-    every i in 0..j { reports[i].time <= reports[j].time }
-  }
-
-  claim every at, report in reports.sorted() { report.time == reports[at].time }
-
-  before = reports.map(report => report.time.micros())
-  after = reports.sorted().map(report => report.time.micros())
-  permutation_sorted(before, after, (a, b) => a < b)
 }

@@ -8,6 +8,8 @@ import ./network {
 import ./outages
 import ./silences { is_unbroken }
 
+part proofs/strays
+
 // A percentage of an outage's lines. It's over half, so that two branches can't both reach it.
 pub type Agreement = Int where 51 <= it <= 100
 
@@ -101,14 +103,4 @@ pub fn separate(
   }
 
   findings
-}
-
-proof fn shared_outage_has_two_lines(network: Network, outage: Outage) {
-  require outage.is_sound(network)
-  claim outage.line_count >= 2
-
-  spec counted = range_list(0, network.lines.size).filter(line => is_reported(outage.reports, line))
-  prove every report in outage.reports { counted.has(report.line) } by {
-    prove range_list(0, network.lines.size)[report.line] == report.line
-  }
 }

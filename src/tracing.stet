@@ -8,6 +8,8 @@ import ./small_faults
 import ./strays { Agreement }
 import ./thresholds { Thresholds, Window }
 
+part proofs/tracing
+
 pub data Tracing { agree: Agreement, hold: Window }
 
 pub fn find(
@@ -71,24 +73,4 @@ pub proof fn order_is_ignored(
     Neighborhoods.new(network.lines, a, thresholds),
     Neighborhoods.new(network.lines, b, thresholds),
   )
-}
-
-proof fn sorting_keeps_outages_sound(
-  network: Network,
-  before: [Outage],
-  after: [Outage],
-  limit: Duration,
-) {
-  require is_permutation(after, before)
-  require every outage in before {
-    outage.is_sound(network) and is_unbroken(outage.reports, limit)
-  }
-
-  claim every outage in after {
-    outage.is_sound(network) and is_unbroken(outage.reports, limit)
-  }
-
-  prove every at in 0..after.size {
-    any from in 0..before.size { identical(before[from], after[at]) }
-  }
 }

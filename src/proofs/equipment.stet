@@ -1,5 +1,5 @@
 // Why passing each piece's count up to its parent, from the last piece to the first, gives how many
-// ends each one serves.
+// ends each one serves, and what else follows from the pieces forming trees.
 part of equipment
 
 // The first piece on the way up from `end` whose index is under the limit, or -1 if there's none.
@@ -112,5 +112,16 @@ proof fn majorities_are_on_one_route(equipment: Equipment, ends: [Size], lower: 
     } by {
       routes_dont_fork(equipment, upper, lower, end)
     }
+  }
+}
+
+pub proof fn serving_is_transitive(equipment: Equipment, upper: Int, middle: Int, lower: Int) {
+  decreases lower
+  claim if equipment.serves(upper, middle) and equipment.serves(middle, lower) {
+    equipment.serves(upper, lower)
+  }
+
+  if equipment.pieces.get(lower) is some(piece) and piece.parent is some(parent) {
+    serving_is_transitive(equipment, upper, middle, parent)
   }
 }

@@ -104,17 +104,6 @@ spec fn Case.fits(self, network: Network) -> Bool {
     and if @piece is some(named) { serves_all(network, named, @reports) }
 }
 
-proof fn serving_is_transitive(equipment: Equipment, upper: Int, middle: Int, lower: Int) {
-  decreases lower
-  claim if equipment.serves(upper, middle) and equipment.serves(middle, lower) {
-    equipment.serves(upper, lower)
-  }
-
-  if equipment.pieces.get(lower) is some(piece) and piece.parent is some(parent) {
-    serving_is_transitive(equipment, upper, middle, parent)
-  }
-}
-
 proof fn covered_reports_follow_up(network: Network, taker: Case, taken: Case) {
   require taken.fits(network), taker.covers(network, taken)
   claim every report in taken.reports {
