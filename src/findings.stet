@@ -2,6 +2,9 @@
 import ./geo { Circle }
 import ./labels { Label, group_by_label, labeled, labeled_keeps_order }
 import ./network { Network, Report, is_in_order, is_reported, serves_all, start_in_order }
+import ./silences { is_unbroken }
+
+part proofs/findings
 
 pub data Outage {
   reports: List<Report>,  // In order of time.
@@ -58,11 +61,20 @@ pub spec fn Outage.is_shared(self) -> Bool {
   }
 }
 
-// What each step of tracing has to keep true of every outage.
-pub spec fn Outage.is_sound(self, network: Network) -> Bool {
+// All that has to be true of an outage, and so what each step of tracing keeps true.
+pub spec fn Outage.is_sound(self, network: Network, max_silence: Duration) -> Bool {
   opaque
 
-  @is_accurate(network) and @is_shared() and is_in_order(@reports)
+  @is_accurate(network)
+    and @is_shared()
+    and is_in_order(@reports)
+    and is_unbroken(@reports, max_silence)
+}
+
+pub spec fn are_sound(network: Network, outages: [Outage], max_silence: Duration) -> Bool {
+  opaque
+
+  every outage in outages { outage.is_sound(network, max_silence) }
 }
 
 pub fn Outage.of(network: Network, take reports: List<Report>) -> Outage {

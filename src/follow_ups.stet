@@ -1,11 +1,11 @@
 // The last step of tracing: an outage takes in the later calls about the equipment that it names.
 import ./equipment { serving_is_transitive }
-import ./findings { Findings, Outage }
+import ./findings { Findings, Outage, are_sound, one_more_is_sound, sorting_keeps_outages_sound }
 import ./geo { Meters, Point, are_within }
-import ./network { Network, Report, is_in_order, serves_all }
+import ./network { Network, Report, serves_all }
 import ./rules { squared_gap }
 import ./silences { is_silent_after, is_unbroken }
-import ./thresholds { Percent, Thresholds, Window, meets_share }
+import ./thresholds { Percent, Window, meets_share }
 
 part proofs/follow_ups
 
@@ -21,8 +21,8 @@ data Case {
 }
 
 fn Case.of_report(network: Network, report: Report) -> Case {
-  claim result.fits(network) and result.reports == [report]
-  claim every limit: Window { result.is_timely(limit) }
+  claim result.reports == [report]
+  claim every max_silence: Window { result.is_sound(network, max_silence) }
 
   Case {
     reports: [report],
@@ -40,9 +40,9 @@ fn Case.of_outage(
   share: Percent,
   hold: Window,
 ) -> Case {
-  claim every limit: Window {
-    if hold <= limit and is_identified(network, outage) and is_unbroken(outage.reports, limit) {
-      result.is_timely(limit)
+  claim every max_silence: Window {
+    if hold <= max_silence and outage.is_sound(network, max_silence) {
+      result.is_sound(network, max_silence)
     }
   }
 
@@ -183,16 +183,6 @@ fn gather(cases: [Case], takers: [Size]) -> List<List<Report>> {
   groups
 }
 
-// Its start and its equipment are right, it has more than one line, and its reports are in order.
-pub spec fn is_identified(network: Network, outage: Outage) -> Bool {
-  opaque
-
-  outage.starts_at_first_report()
-    and outage.names_nearest_piece(network)
-    and outage.is_shared()
-    and is_in_order(outage.reports)
-}
-
 spec fn is_within_100_km(network: Network, origin: Point, report: Report) -> Bool {
   opaque
 
@@ -224,39 +214,40 @@ pub spec fn is_extended(network: Network, before: Outage, after: Outage) -> Bool
 }
 
 // `reports` has the outage's own and those that it took in.
-fn extended(network: Network, outage: Outage, reports: [Report]) -> Outage {
-  proved require is_identified(network, outage),
-    every report in outage.reports { reports.has(report) }
+fn extended(
+  network: Network,
+  outage: Outage,
+  reports: [Report],
+  max_silence: ProofOnly<Duration>,
+) -> Outage {
+  proved require outage.is_sound(network, max_silence), is_unbroken(reports, max_silence)
+  proved require every report in outage.reports { reports.has(report) }
   proved require every report in reports { is_own_or_follow_up(network, outage, report) }
   claim is_permutation(result.reports, reports)
-  claim every limit: Window {
-    if is_unbroken(reports, limit) { is_unbroken(result.reports, limit) }
-  }
-
-  claim result.is_sound(network) and is_extended(network, outage, result)
+  claim result.is_sound(network, max_silence) and is_extended(network, outage, result)
 
   grown = Outage.of(network, reports.sorted())
   proof piece_is_kept(network, outage, grown)
   grown
 }
 
-// `subscribers` has how many lines each piece serves.
+// `subscribers` has how many lines each piece serves. A follow-up comes within the hold, so it
+// makes no silence longer than `max_silence`.
 pub fn take_in(
   network: Network,
   take earlier: Findings,
   subscribers: [Size],
-  thresholds: Thresholds,
+  share: Percent,
   hold: Window,
+  max_silence: ProofOnly<Duration>,
 ) -> Findings {
-  spec max_silence = max(thresholds.window, hold)
-  proved require every outage in earlier.outages { is_identified(network, outage) }
-  proved require every outage in earlier.outages { is_unbroken(outage.reports, max_silence) }
+  proved require hold <= max_silence
+  proved require are_sound(network, earlier.outages, max_silence)
   claim every report: Report {
     result.times_listed(report) == (old earlier).times_listed(report)
   }
 
-  claim every outage in result.outages { outage.is_sound(network) }
-  claim every outage in result.outages { is_unbroken(outage.reports, max_silence) }
+  claim are_sound(network, result.outages, max_silence)
 
   // Taking in follow-ups never changes an outage's start or its equipment, and none of them is
   // more than 100 km from its first report.
@@ -265,13 +256,12 @@ pub fn take_in(
   }
 
   in_turn = earlier.outages.sorted_by(outage => (-outage.line_count, outage.reports[0]))
-  shared =
-    in_turn.map(outage => Case.of_outage(network, outage, subscribers, thresholds.share, hold))
+  proof sorting_keeps_outages_sound(network, (old earlier).outages, in_turn, max_silence)
+  shared = in_turn.map(outage => Case.of_outage(network, outage, subscribers, share, hold))
   lone = earlier.isolated.map(report => Case.of_report(network, report))
   proof cases_list_every_report(old earlier, in_turn, shared, lone)
   cases = shared + lone
-  prove every outage in in_turn { is_identified(network, outage) }
-  prove every outage in in_turn { is_unbroken(outage.reports, max_silence) }
+  prove every case in cases { case.is_sound(network, max_silence) }
 
   takers = find_takers(network, cases)
   groups = gather(cases, takers)
@@ -282,15 +272,16 @@ pub fn take_in(
       findings.times_listed(report) == groups[..turn].sum(group => group.count_of(report))
     }
 
-    invariant every outage in findings.outages { outage.is_sound(network) }
-    invariant every outage in findings.outages { is_unbroken(outage.reports, max_silence) }
+    invariant are_sound(network, findings.outages, max_silence)
 
     if turn >= in_turn.size {
       findings.isolated.extend(reports)
     } else if takers[turn] == turn {
-      proof group_fits_its_taker(network, cases, takers, groups, turn)
+      proof group_fits_its_taker(network, cases, takers, groups, turn, max_silence)
       proof group_is_unbroken(network, cases, takers, groups, turn, max_silence)
-      findings.outages.push(extended(network, in_turn[turn], reports))
+      grown = extended(network, in_turn[turn], reports, max_silence)
+      proof one_more_is_sound(network, findings.outages, grown, max_silence)
+      findings.outages.push(grown)
     }
   }
 

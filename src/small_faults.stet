@@ -2,9 +2,9 @@
 // among the lines on their own piece of equipment.
 import ./crowds { Neighborhoods }
 import ./dbscan
-import ./findings { Findings }
+import ./findings { Findings, are_sound }
 import ./network { Network, Report, is_in_order }
-import ./silences { is_unbroken }
+import ./silences
 import ./thresholds { Thresholds }
 
 part proofs/small_faults
@@ -18,8 +18,7 @@ fn group_among(
 ) -> Findings {
   proved require is_in_order(reports)
   claim every report: Report { result.times_listed(report) == reports.count_of(report) }
-  claim every outage in result.outages { outage.is_sound(network) }
-  claim every outage in result.outages { is_unbroken(outage.reports, thresholds.window) }
+  claim are_sound(network, result.outages, thresholds.window)
 
   // Numbering the lines again keeps the reports' order, so the labels fit the originals too.
   renumbered = reports.map(report => Report {
@@ -60,14 +59,13 @@ fn group_by_piece(network: Network, reports: [Report]) -> Map<Size, List<Report>
 
 // Groups the isolated reports again, a piece at a time.
 pub fn find(network: Network, take earlier: Findings, thresholds: Thresholds) -> Findings {
-  proved require every outage in earlier.outages { outage.is_sound(network) }
   claim every report: Report {
     result.times_listed(report) == (old earlier).times_listed(report)
   }
 
-  claim every outage in result.outages { outage.is_sound(network) }
+  // It leaves the earlier outages as they are, and those that it adds are sound.
   claim every outage in result.outages {
-    (old earlier).outages.has(outage) or is_unbroken(outage.reports, thresholds.window)
+    (old earlier).outages.has(outage) or outage.is_sound(network, thresholds.window)
   }
 
   lines_on = List

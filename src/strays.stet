@@ -1,12 +1,12 @@
 // The first step of tracing: an outage loses the reports that don't share most of its equipment,
 // and comes apart wherever that leaves a long silence.
 import ./crowds { Neighborhoods }
-import ./findings { Findings, Outage }
+import ./findings { Findings, Outage, are_sound }
 import ./network {
   Network, Report, is_in_order, is_reported, served_lines_are_counted, serves_line,
 }
 import ./outages
-import ./silences { is_unbroken }
+import ./silences
 
 part proofs/strays
 
@@ -22,7 +22,7 @@ spec fn is_agreed(network: Network, outage: Outage, agree: Agreement, piece: Int
 
 // The piece farthest downstream that serves enough of the outage's lines.
 fn agreed_piece(network: Network, outage: Outage, agree: Agreement) -> Size? {
-  proved require outage.is_sound(network)
+  proved require outage.is_accurate(network)
   claim if result is some(found) { is_agreed(network, outage, agree, found) }
   claim every piece in 0..network.equipment.pieces.size {
     if is_agreed(network, outage, agree, piece) {
@@ -44,7 +44,7 @@ fn agreed_piece(network: Network, outage: Outage, agree: Agreement) -> Size? {
 
 // The reports that stay in the outage, and the strays.
 fn split(network: Network, outage: Outage, agree: Agreement) -> (List<Report>, List<Report>) {
-  proved require outage.is_sound(network)
+  proved require outage.is_accurate(network) and outage.is_shared() and is_in_order(outage.reports)
   claim every report: Report {
     result.0.count_of(report) + result.1.count_of(report) == outage.reports.count_of(report)
   }
@@ -76,15 +76,13 @@ pub fn separate(
     result.times_listed(report) == nearby.reports.count_of(report)
   }
 
-  claim every outage in result.outages { outage.is_sound(network) }
-  claim every outage in result.outages { is_unbroken(outage.reports, max_silence) }
+  claim are_sound(network, result.outages, max_silence)
 
   Findings { outages: grouped, isolated, .. } = outages.group(network, nearby)
   var pending = grouped, findings = Findings { outages: [], isolated }
   while pending.pop() is some(outage) {
-    invariant every other in pending { other.is_sound(network) }
-    invariant every other in findings.outages { other.is_sound(network) }
-    invariant every other in findings.outages { is_unbroken(other.reports, max_silence) }
+    invariant are_sound(network, pending, nearby.thresholds.window)
+    invariant are_sound(network, findings.outages, max_silence)
     invariant every report: Report {
       findings.times_listed(report) + pending.sum(other => other.reports.count_of(report))
         == nearby.reports.count_of(report)

@@ -1,14 +1,12 @@
 // What --trace does: it groups the reports as usual, and then traces each outage to its equipment.
 import ./crowds { Neighborhoods }
-import ./findings { Findings, Outage }
+import ./findings { Findings, a_longer_silence_may_be_allowed, sorting_keeps_outages_sound }
 import ./follow_ups
 import ./network { Network, Report }
 import ./silences { is_unbroken }
 import ./small_faults
 import ./strays { Agreement }
 import ./thresholds { Thresholds, Window }
-
-part proofs/tracing
 
 pub data Tracing { agree: Agreement, hold: Window }
 
@@ -44,10 +42,14 @@ pub fn find(
   nearby = Neighborhoods.new(network.lines, reports, thresholds)
   subscribers = network.equipment.count_served(network.lines.map(line => line.piece))
 
-  max_silence = max(thresholds.window, tracing.hold)
-  var findings = strays.separate(network, nearby, tracing.agree, max_silence)
+  Thresholds { window, share, .. } = thresholds
+  Tracing { agree, hold } = tracing
+  max_silence = max(window, hold)
+  var findings = strays.separate(network, nearby, agree, max_silence)
   findings = small_faults.find(network, findings, thresholds)
-  findings = follow_ups.take_in(network, findings, subscribers, thresholds, tracing.hold)
+  proof a_longer_silence_may_be_allowed(network, findings.outages, window, max_silence)
+  findings =
+    follow_ups.take_in(network, findings, subscribers, share, hold, proof_only(max_silence))
   findings.subscribers = subscribers
   spec unsorted = findings.outages
   findings.sort()

@@ -96,16 +96,28 @@ spec fn is_own_or_follow_up(network: Network, outage: Outage, report: Report) ->
   outage.reports.has(report) or is_follow_up(network, outage.start, origin, outage.piece, report)
 }
 
-// None of the case's reports is before its start, its origin is right, and its piece serves them
-// all.
-spec fn Case.fits(self, network: Network) -> Bool {
-  (every report in @reports { report.time >= @start })
+// What `Outage.is_sound` is for an outage: the case's start, origin and piece are right for its
+// reports, and it has no long silence, even up to the end of its span.
+spec fn Case.is_sound(self, network: Network, max_silence: Duration) -> Bool {
+  opaque
+
+  (any report in @reports { report.time == @start })
+    and (every report in @reports { report.time >= @start })
     and origin_of(network, @reports) == @origin
-    and if @piece is some(named) { serves_all(network, named, @reports) }
+    and (if @piece is some(named) { serves_all(network, named, @reports) })
+    and is_unbroken(@reports, max_silence)
+    and if @span_end is some(end) {
+      any report in @reports { end.micros() <= report.time.micros() + max_silence.micros() }
+    }
 }
 
-proof fn covered_reports_follow_up(network: Network, taker: Case, taken: Case) {
-  require taken.fits(network), taker.covers(network, taken)
+proof fn covered_reports_follow_up(
+  network: Network,
+  taker: Case,
+  taken: Case,
+  max_silence: Duration,
+) {
+  require taken.is_sound(network, max_silence), taker.covers(network, taken)
   claim every report in taken.reports {
     is_follow_up(network, taker.start, taker.origin, taker.piece, report)
   } by {
@@ -121,10 +133,11 @@ proof fn group_fits_its_taker(
   takers: [Size],
   groups: [List<Report>],
   taker: Size,
+  max_silence: Duration,
 ) {
   require are_gathered(cases, takers, groups, cases.size), taker < cases.size
   require every turn in 0..cases.size {
-    cases[turn].fits(network) and is_settled(network, cases, takers, turn)
+    cases[turn].is_sound(network, max_silence) and is_settled(network, cases, takers, turn)
   }
 
   claim every report in groups[taker] {
@@ -139,7 +152,7 @@ proof fn group_fits_its_taker(
       }
     }
   } by {
-    covered_reports_follow_up(network, cases[taker], cases[turn])
+    covered_reports_follow_up(network, cases[taker], cases[turn], max_silence)
   }
 }
 
@@ -165,22 +178,12 @@ proof fn cases_list_every_report(
 }
 
 proof fn piece_is_kept(network: Network, before: Outage, after: Outage) {
-  require is_identified(network, before), after.names_nearest_piece(network)
+  require before.is_shared(),
+    before.names_nearest_piece(network),
+    after.names_nearest_piece(network)
   require every report in before.reports { after.reports.has(report) }
   require every report in after.reports { is_own_or_follow_up(network, before, report) }
   claim after.piece == before.piece
-}
-
-// The case starts at its first report and has no long silence, and its span ends soon after it.
-spec fn Case.is_timely(self, limit: Duration) -> Bool {
-  opaque
-
-  is_unbroken(@reports, limit)
-    and (any report in @reports { report.time == @start })
-    and (every report in @reports { report.time >= @start })
-    and if @span_end is some(end) {
-      any report in @reports { end.micros() <= report.time.micros() + limit.micros() }
-    }
 }
 
 proof fn group_is_unbroken(
@@ -189,20 +192,22 @@ proof fn group_is_unbroken(
   takers: [Size],
   groups: [List<Report>],
   taker: Size,
-  limit: Duration,
+  max_silence: Duration,
 ) {
   require are_gathered(cases, takers, groups, cases.size),
     taker < cases.size,
     takers[taker] == taker
   require every turn in 0..cases.size {
-    cases[turn].is_timely(limit) and is_settled(network, cases, takers, turn)
+    cases[turn].is_sound(network, max_silence) and is_settled(network, cases, takers, turn)
   }
 
-  claim is_unbroken(groups[taker], limit)
+  claim is_unbroken(groups[taker], max_silence)
 
   // Each case would be on one side of a silence, and on the same side as its taker.
-  prove every from: Int { not is_silent_after(groups[taker], from, limit.micros()) } by {
-    if is_silent_after(groups[taker], from, limit.micros()) {
+  prove every from: Int {
+    not is_silent_after(groups[taker], from, max_silence.micros())
+  } by {
+    if is_silent_after(groups[taker], from, max_silence.micros()) {
       prove every turn in 0..cases.size {
         if takers[turn] == taker {
           every report in cases[turn].reports {
@@ -210,7 +215,7 @@ proof fn group_is_unbroken(
           }
         }
       } by {
-        stays_with_its_taker(network, cases[taker], cases[turn], from, limit)
+        stays_with_its_taker(network, cases[taker], cases[turn], from, max_silence)
       }
     }
   }
@@ -221,23 +226,23 @@ proof fn stays_with_its_taker(
   taker: Case,
   taken: Case,
   from: Int,
-  limit: Duration,
+  max_silence: Duration,
 ) {
-  require taker.is_timely(limit),
-    taken.is_timely(limit),
+  require taker.is_sound(network, max_silence),
+    taken.is_sound(network, max_silence),
     taken == taker or taker.covers(network, taken)
   require every report in taker.reports {
-    not (from < report.time.micros() <= from + limit.micros())
+    not (from < report.time.micros() <= from + max_silence.micros())
   }
 
   require every report in taken.reports {
-    not (from < report.time.micros() <= from + limit.micros())
+    not (from < report.time.micros() <= from + max_silence.micros())
   }
 
   claim every report in taken.reports {
     (report.time.micros() <= from) == (taker.start.micros() <= from)
   }
 
-  prove not is_silent_after(taker.reports, from, limit.micros())
-  prove not is_silent_after(taken.reports, from, limit.micros())
+  prove not is_silent_after(taker.reports, from, max_silence.micros())
+  prove not is_silent_after(taken.reports, from, max_silence.micros())
 }

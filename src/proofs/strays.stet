@@ -2,7 +2,7 @@
 part of strays
 
 proof fn shared_outage_has_two_lines(network: Network, outage: Outage) {
-  require outage.is_sound(network)
+  require outage.is_accurate(network), outage.is_shared()
   claim outage.line_count >= 2
 
   spec counted = range_list(0, network.lines.size).filter(line => is_reported(outage.reports, line))
