@@ -95,9 +95,8 @@ pub fn Outage.of(network: Network, take reports: List<Report>) -> Outage {
 }
 
 pub data Findings {
-  outages: List<Outage>,            // In order of time.
-  isolated: List<Report>,           // In order of time.
-  subscribers: List<Size>? = none,  // How many lines each piece serves. Only tracing counts them.
+  outages: List<Outage>,   // In order of time.
+  isolated: List<Report>,  // In order of time.
 }
 
 pub spec fn Findings.times_listed(self, report: Report) -> Int {
@@ -117,7 +116,7 @@ pub fn Findings.sort(edit self) {
   }
 
   claim is_permutation(@outages, old @outages) and is_permutation(@isolated, old @isolated)
-  claim @are_in_order() and @subscribers == old @subscribers
+  claim @are_in_order()
 
   @outages.sort_by(outage => outage.reports[0])
   @isolated.sort()
@@ -149,7 +148,6 @@ pub fn Findings.of_labels(network: Network, reports: [Report], labels: [Label?])
   }
 
   claim result.are_in_order()
-  claim result.subscribers is none
 
   groups = group_by_label(reports, labels).entry_list()
   var findings = Findings { outages: [], isolated: [] }

@@ -6,8 +6,9 @@ import io
 import system
 import ./geo { Radius }
 import ./input
+import ./network { Network, Report }
 import ./outages
-import ./output
+import ./output { Answer }
 import ./sheet { Mistake }
 import ./strays { Agreement }
 import ./thresholds { CrowdSize, Percent, Thresholds, Window }
@@ -61,8 +62,32 @@ fn load<T: Owned>(file: cli.File?, parse: fn(Str) -> T fails Mistake) -> T {
   }
 }
 
+fn answer_for(options: Options, network: Network, reports: [Report]) -> Answer {
+  // The reports are traced exactly when that's asked for, and with the settings that are asked for.
+  spec asked = Thresholds {
+    radius: options.radius,
+    window: options.window,
+    min_lines: options.min_lines,
+    share: options.share,
+  }
+
+  spec settings = Tracing { agree: options.agree else 80, hold: options.hold else 2h }
+  claim match result {
+    :grouped(findings) => not options.trace and findings == outages.find(network, reports, asked)
+    :traced(traced) => options.trace and traced == tracing.find(network, reports, asked, settings)
+  }
+
+  Options { radius, window, min_lines, share, .. } = options
+  thresholds = Thresholds { radius, window, min_lines, share }
+  if not options.trace { return :grouped(outages.find(network, reports, thresholds)) }
+
+  agree = options.agree else default_agree
+  hold = options.hold else default_hold
+  :traced(tracing.find(network, reports, thresholds, Tracing { agree, hold }))
+}
+
 fn run(options: Options) {
-  // Each step gets all that the one before it made, and the thresholds are the ones asked for.
+  // Each step gets all that the one before it made, and the options that were asked for.
   claim before input.read_lines(_, given) {
     last input.read_equipment returned made and made.pieces == given.pieces
   }
@@ -73,41 +98,16 @@ fn run(options: Options) {
       and skip_copies == options.skip_copies
   }
 
-  claim before outages.find(given, calls, thresholds) {
+  claim before answer_for(asked, given, calls) {
     last input.read_reports(_, known, _) returned made
       and identical(known, given)
       and made == calls
-      and thresholds.radius == options.radius
-      and thresholds.window == options.window
-      and thresholds.min_lines == options.min_lines
-      and thresholds.share == options.share
+      and identical(asked, options)
   }
 
-  claim before tracing.find(given, calls, thresholds, settings) {
-    last input.read_reports(_, known, _) returned made
-      and identical(known, given)
-      and made == calls
-      and thresholds.radius == options.radius
-      and thresholds.window == options.window
-      and thresholds.min_lines == options.min_lines
-      and thresholds.share == options.share
-      and settings.agree == (options.agree else 80)
-      and settings.hold == (options.hold else 2h)
-  }
-
-  // It prints those findings, and nothing else.
-  claim if succeeds and not options.trace {
-    last outages.find(given, _, _) returned found
-      and io.printed()
-        == (if options.json {
-          output.as_json(given, found)
-        } else {
-          output.as_text(given, found)
-        }).bytes
-  }
-
-  claim if succeeds and options.trace {
-    last tracing.find(given, _, _, _) returned found
+  // It prints that answer, and nothing else.
+  claim if succeeds {
+    last answer_for(_, given, _) returned found
       and io.printed()
         == (if options.json {
           output.as_json(given, found)
@@ -121,20 +121,11 @@ fn run(options: Options) {
   reports =
     load(options.reports?.file(), text => input.read_reports(text, network, options.skip_copies))
 
-  Options { radius, window, min_lines, share, .. } = options
-  thresholds = Thresholds { radius, window, min_lines, share }
-  findings = if options.trace {
-    agree = options.agree else default_agree
-    hold = options.hold else default_hold
-    tracing.find(network, reports, thresholds, Tracing { agree, hold })
-  } else {
-    outages.find(network, reports, thresholds)
-  }
-
+  answer = answer_for(options, network, reports)
   text = if options.json {
-    output.as_json(network, findings)
+    output.as_json(network, answer)
   } else {
-    output.as_text(network, findings)
+    output.as_text(network, answer)
   }
 
   io.with_stdout(add => add(text)) catch e {

@@ -2,10 +2,10 @@
 // random towns.
 import random { Rng }
 import ./equipment { Equipment }
-import ./findings { Findings }
 import ./geo { Point }
 import ./network { Line, Network, Report }
 import ./outages
+import ./output { Answer }
 import ./thresholds { Percent, Thresholds }
 import ./tracing { Tracing }
 
@@ -233,7 +233,7 @@ pub fn Town.expected(self) -> Verdict {
 }
 
 // Runs the real code, with the calls in a random order.
-fn Town.findings(self, edit rng: Rng) -> Findings {
+fn Town.answer(self, edit rng: Rng) -> Answer {
   var equipment = Equipment.new()
   for route in routes { _ = equipment.add("", route.get(1)) }
   lines = @homes.map(home => Line { name: "", point: home.point, piece: home.route[0] })
@@ -253,18 +253,20 @@ fn Town.findings(self, edit rng: Rng) -> Findings {
   }
 
   network = Network { equipment, lines }
-  trace = @trace else return outages.find(network, reports, thresholds)
-  tracing.find(network, reports, thresholds, Tracing { agree: trace.agree, hold: 1m * trace.hold })
+  trace = @trace else return :grouped(outages.find(network, reports, thresholds))
+  settings = Tracing { agree: trace.agree, hold: 1m * trace.hold }
+  :traced(tracing.find(network, reports, thresholds, settings))
 }
 
-fn Verdict.of(findings: Findings) -> Verdict {
+fn Verdict.of(answer: Answer) -> Verdict {
+  findings = answer.findings()
   incidents = findings.outages.map(outage => Incident {
     calls: outage.reports.map(report => report.name),
     homes: outage.line_count,
     start: outage.start.seconds() / 60,
     piece: outage.piece,
-    subscribers: if (findings.subscribers, outage.piece) is (some(counts), some(piece)) {
-      Int(counts[piece])
+    subscribers: if answer is :traced(traced) and outage.piece is some(piece) {
+      Int(traced.subscribers[piece])
     } else {
       none
     },
@@ -276,17 +278,17 @@ fn Verdict.of(findings: Findings) -> Verdict {
 test "the findings match the model's, in any order" (seed: u64) {
   var rng = random.new(seed)
   town = Town.random(edit rng)
-  findings = town.findings(edit rng)
-  expect Verdict.of(findings) == town.expected()
-  expect town.findings(edit rng) == findings
+  answer = town.answer(edit rng)
+  expect Verdict.of(answer) == town.expected()
+  expect town.answer(edit rng) == answer
 }
 
 test "the traced findings match the model's, in any order" (seed: u64) {
   var rng = random.new(seed)
   town = Town.random_traced(edit rng)
-  findings = town.findings(edit rng)
-  expect Verdict.of(findings) == town.expected()
-  expect town.findings(edit rng) == findings
+  answer = town.answer(edit rng)
+  expect Verdict.of(answer) == town.expected()
+  expect town.answer(edit rng) == answer
 }
 
 test "calls that go on all day leave no long silence in a traced outage" (seed: u64) {
@@ -299,23 +301,23 @@ test "calls that go on all day leave no long silence in a traced outage" (seed: 
   for edit call in town.calls { call.minute = rng.below(town.calls.size) * 10 }
   town.calls.sort_by(call => (call.minute, call.name))
 
-  findings = town.findings(edit rng)
+  answer = town.answer(edit rng)
   limit = 1m * max(town.window, town.trace?.hold else panic("it's traced"))
-  for outage in findings.outages {
+  for outage in answer.findings().outages {
     for at in 1..outage.reports.size {
       expect outage.reports[at].time - outage.reports[at - 1].time <= limit
     }
   }
 
-  expect Verdict.of(findings) == town.expected()
+  expect Verdict.of(answer) == town.expected()
 }
 
 test "a second call at the same time from every caller changes no outage" (seed: u64) {
   var rng = random.new(seed)
   town = if each(false, true) { Town.random_traced(edit rng) } else { Town.random(edit rng) }
   repeats = town.calls.map(call => Call { ..call, name: "{call.name} again" })
-  once = town.findings(edit rng).outages
-  twice = Town { ..town, calls: town.calls + repeats }.findings(edit rng).outages
+  once = town.answer(edit rng).findings().outages
+  twice = Town { ..town, calls: town.calls + repeats }.answer(edit rng).findings().outages
   expect twice.map(outage => (outage.start, outage.area, outage.piece, outage.line_count))
     == once.map(outage => (outage.start, outage.area, outage.piece, outage.line_count))
 }

@@ -21,7 +21,6 @@ pub fn group(network: Network, nearby: Neighborhoods) -> Findings {
   claim every outage in result.outages { is_unbroken(outage.reports, nearby.thresholds.window) }
   claim every report in result.isolated { is_alone(nearby.region(), report) }
   claim result.are_in_order()
-  claim result.subscribers is none
 
   labels = dbscan.cluster(nearby)
   prove every label: Label? {
@@ -58,9 +57,6 @@ pub fn find(network: Network, reports: [Report], thresholds: Thresholds) -> Find
 
   // Outages are listed by their start, and reports by time and then name.
   claim result.are_in_order()
-
-  // Only tracing adds subscribers to what's printed.
-  claim result.subscribers is none
 
   group(network, Neighborhoods.new(network.lines, reports, thresholds))
 }

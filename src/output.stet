@@ -6,6 +6,17 @@ import unicode { display_width }
 import ./findings { Findings, Outage }
 import ./geo { Circle, Degrees, Meters }
 import ./network { Network, Report }
+import ./tracing { Traced }
+
+// What there is to print. A traced answer also says how many subscribers the equipment serves.
+pub type Answer = grouped(Findings) | traced(Traced)
+
+pub fn Answer.findings(self) -> read Findings {
+  match self {
+    :grouped(findings) => findings
+    :traced(traced) => traced.findings
+  }
+}
 
 spec fn names_piece(name: Text?, network: Network, outage: Outage) -> Bool {
   index = outage.piece else return name is none
@@ -16,11 +27,6 @@ fn equipment_name(network: Network, outage: Outage) -> Text? {
   claim names_piece(result, network, outage)
 
   network.equipment.pieces[try outage.piece].name
-}
-
-// How many lines the outage's equipment serves, if it names any and they were counted.
-fn subscriber_count(findings: Findings, outage: Outage) -> Size? {
-  (try findings.subscribers)[try outage.piece]
 }
 
 fn degrees_text(angle: Degrees) -> Text { angle.text().without_trailing_zeros() }
@@ -60,10 +66,10 @@ spec fn is_listing(text: [u8], network: Network, reports: [Report]) -> Bool {
   }
 }
 
-spec fn is_section(text: [u8], network: Network, findings: Findings, index: Size) -> Bool {
-  outage = findings.outages.get(index) else return false
+spec fn is_section(text: [u8], network: Network, answer: Answer, index: Size) -> Bool {
+  outage = answer.findings().outages.get(index) else return false
   any listing: Text {
-    text == heading_text(network, findings, index) + listing
+    text == heading_text(network, answer, index) + listing
       and is_listing(listing, network, outage.reports)
   }
 }
@@ -72,14 +78,15 @@ spec fn is_section(text: [u8], network: Network, findings: Findings, index: Size
 spec fn is_page(
   text: [u8],
   network: Network,
-  findings: Findings,
+  answer: Answer,
   sections: [Text],
   listing: Str,
 ) -> Bool {
+  findings = answer.findings()
   heading = if findings.isolated.is_empty() { "" } else { "\nIsolated\n" }
   text == summary_text(findings) + sections.join("") + heading + listing
     and sections.size == findings.outages.size
-    and (every at, section in sections { is_section(section, network, findings, at) })
+    and (every at, section in sections { is_section(section, network, answer, at) })
     and is_listing(listing, network, findings.isolated)
 }
 
@@ -116,25 +123,26 @@ fn reports_text(network: Network, reports: [Report]) -> Text {
   reports.map(report => row_text(network, report, widths)).join("")
 }
 
-fn heading_text(network: Network, findings: Findings, index: Size) -> Text {
-  outage = findings.outages[index]
+fn heading_text(network: Network, answer: Answer, index: Size) -> Text {
+  outage = answer.findings().outages[index]
   equipment = equipment_name(network, outage) else "(none serves every line)"
   var text = "\nOutage {index + 1}\n"
   text += "  Start      {Timestamp.of(outage.start)}\n"
   text += "  Area       {area_text(outage.area)}\n"
   text += "  Equipment  {replace_control_chars(equipment)}\n"
-  if subscriber_count(findings, outage) is some(count) {
-    text += "  Serves     {count.with_commas()} subscribers\n"
+  if answer is :traced(traced) and outage.piece is some(piece) {
+    text += "  Serves     {traced.subscribers[piece].with_commas()} subscribers\n"
   }
 
   text += "  {outage.reports.size.with_commas()} reports about {outage.line_count.with_commas()} lines\n"
   text
 }
 
-fn outage_text(network: Network, findings: Findings, index: Size) -> Text {
-  claim is_section(result, network, findings, index)
+fn outage_text(network: Network, answer: Answer, index: Size) -> Text {
+  claim is_section(result, network, answer, index)
 
-  heading_text(network, findings, index) + reports_text(network, findings.outages[index].reports)
+  heading_text(network, answer, index)
+    + reports_text(network, answer.findings().outages[index].reports)
 }
 
 fn summary_text(findings: Findings) -> Text {
@@ -144,13 +152,14 @@ fn summary_text(findings: Findings) -> Text {
   "{total}: {clustered.with_commas()} in {outages}, {findings.isolated.size.with_commas()} isolated\n"
 }
 
-pub fn as_text(network: Network, findings: Findings) -> Text {
+pub fn as_text(network: Network, answer: Answer) -> Text {
   // Each report has one row, under its own outage's heading or under "Isolated".
   claim any sections: List<Text> {
-    any listing: Text { is_page(result, network, findings, sections, listing) }
+    any listing: Text { is_page(result, network, answer, sections, listing) }
   }
 
-  shared = List.filled_by(findings.outages.size, at => outage_text(network, findings, at))
+  findings = answer.findings()
+  shared = List.filled_by(findings.outages.size, at => outage_text(network, answer, at))
   heading = if findings.isolated.is_empty() { "" } else { "\nIsolated\n" }
   isolated = reports_text(network, findings.isolated)
   summary_text(findings) + shared.join("") + heading + isolated
@@ -163,7 +172,7 @@ data JsonOutage {
   start: Timestamp,
   area: JsonArea,
   equipment: Text?,
-  subscribers: Size??,  // Left out unless they were counted, and null if no equipment is named.
+  subscribers: Size??,  // Left out unless it's traced, and null if no equipment is named.
   line_count: Size,
   reports: List<JsonReport>,
 }
@@ -184,27 +193,28 @@ spec fn show_each(entries: [JsonReport], network: Network, reports: [Report]) ->
   entries.size == reports.size and every at, entry in entries { entry.shows(network, reports[at]) }
 }
 
-spec fn shows_subscribers(field: Size??, findings: Findings, outage: Outage) -> Bool {
-  counts = findings.subscribers else return field is none
+spec fn shows_subscribers(field: Size??, answer: Answer, outage: Outage) -> Bool {
+  :traced(traced) = answer else return field is none
   shown = field else return false
   piece = outage.piece else return shown is none
-  counts.get(piece) is some(count) and shown == count
+  traced.subscribers.get(piece) is some(count) and shown == count
 }
 
-spec fn JsonOutage.shows(self, network: Network, findings: Findings, outage: Outage) -> Bool {
+spec fn JsonOutage.shows(self, network: Network, answer: Answer, outage: Outage) -> Bool {
   @start == Timestamp.of(outage.start)
     and @area.latitude == outage.area.center.latitude
     and @area.longitude == outage.area.center.longitude
     and @area.radius_meters == outage.area.radius
     and names_piece(@equipment, network, outage)
-    and shows_subscribers(@subscribers, findings, outage)
+    and shows_subscribers(@subscribers, answer, outage)
     and @line_count == outage.line_count
     and show_each(@reports, network, outage.reports)
 }
 
-spec fn JsonFindings.shows(self, network: Network, findings: Findings) -> Bool {
+spec fn JsonFindings.shows(self, network: Network, answer: Answer) -> Bool {
+  findings = answer.findings()
   @outages.size == findings.outages.size
-    and (every at, entry in @outages { entry.shows(network, findings, findings.outages[at]) })
+    and (every at, entry in @outages { entry.shows(network, answer, findings.outages[at]) })
     and show_each(@isolated, network, findings.isolated)
 }
 
@@ -218,8 +228,8 @@ fn json_reports(network: Network, reports: [Report]) -> List<JsonReport> {
   })
 }
 
-fn json_outage(network: Network, findings: Findings, outage: Outage) -> JsonOutage {
-  claim result.shows(network, findings, outage)
+fn json_outage(network: Network, answer: Answer, outage: Outage) -> JsonOutage {
+  claim result.shows(network, answer, outage)
 
   Circle { center, radius } = outage.area
   JsonOutage {
@@ -230,25 +240,25 @@ fn json_outage(network: Network, findings: Findings, outage: Outage) -> JsonOuta
       radius_meters: radius,
     },
     equipment: equipment_name(network, outage),
-    subscribers: if findings.subscribers is none {
-      none
-    } else {
-      some(subscriber_count(findings, outage))
+    subscribers: match answer {
+      :grouped(_) => none
+      :traced(traced) => some(outage.piece.map(piece => traced.subscribers[piece]))
     },
     line_count: outage.line_count,
     reports: json_reports(network, outage.reports),
   }
 }
 
-pub fn as_json(network: Network, findings: Findings) -> Text {
+pub fn as_json(network: Network, answer: Answer) -> Text {
   // Whoever reads the JSON finds each outage with its own reports, then the isolated, and no
   // others.
   claim any read_back: JsonFindings {
-    json.means(result, read_back) and read_back.shows(network, findings)
+    json.means(result, read_back) and read_back.shows(network, answer)
   }
 
+  findings = answer.findings()
   document = JsonFindings {
-    outages: findings.outages.map(outage => json_outage(network, findings, outage)),
+    outages: findings.outages.map(outage => json_outage(network, answer, outage)),
     isolated: json_reports(network, findings.isolated),
   }
 

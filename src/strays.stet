@@ -78,7 +78,7 @@ pub fn separate(
 
   claim are_sound(network, result.outages, max_silence)
 
-  Findings { outages: grouped, isolated, .. } = outages.group(network, nearby)
+  Findings { outages: grouped, isolated } = outages.group(network, nearby)
   var pending = grouped, findings = Findings { outages: [], isolated }
   while pending.pop() is some(outage) {
     invariant are_sound(network, pending, nearby.thresholds.window)

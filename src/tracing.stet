@@ -10,32 +10,38 @@ import ./thresholds { Thresholds, Window }
 
 pub data Tracing { agree: Agreement, hold: Window }
 
+// `subscribers` has how many lines each piece of equipment serves.
+pub data Traced { findings: Findings, subscribers: List<Size> }
+
 pub fn find(
   network: Network,
   reports: [Report],
   thresholds: Thresholds,
   tracing: Tracing,
-) -> Findings {
+) -> Traced {
   require every report in reports { report.line < network.lines.size }
 
   // Every report is in exactly one outage or is isolated, and none is made up.
-  claim every report: Report { result.times_listed(report) == reports.count_of(report) }
+  claim every report: Report {
+    result.findings.times_listed(report) == reports.count_of(report)
+  }
 
   // Each outage has the right equipment, start, count of lines and area, and more than one line.
-  claim every outage in result.outages { outage.is_accurate(network) and outage.is_shared() }
+  claim every outage in result.findings.outages {
+    outage.is_accurate(network) and outage.is_shared()
+  }
 
   // No outage has a silence that's longer than both the window and the hold.
-  claim every outage in result.outages {
+  claim every outage in result.findings.outages {
     is_unbroken(outage.reports, max(thresholds.window, tracing.hold))
   }
 
   // Outages are listed by their start, and reports by time and then name.
-  claim result.are_in_order()
+  claim result.findings.are_in_order()
 
   // A piece's subscribers are the lines on it and on everything downstream.
-  claim result.subscribers is some(counts)
-    and counts.size == network.equipment.pieces.size
-    and every piece, count in counts {
+  claim result.subscribers.size == network.equipment.pieces.size
+    and every piece, count in result.subscribers {
       count == network.lines.count(line => network.equipment.serves(piece, line.piece))
     }
 
@@ -50,11 +56,10 @@ pub fn find(
   proof a_longer_silence_may_be_allowed(network, findings.outages, window, max_silence)
   findings =
     follow_ups.take_in(network, findings, subscribers, share, hold, proof_only(max_silence))
-  findings.subscribers = subscribers
   spec unsorted = findings.outages
   findings.sort()
   proof sorting_keeps_outages_sound(network, unsorted, findings.outages, max_silence)
-  findings
+  Traced { findings, subscribers }
 }
 
 // The order in which the reports arrive never changes the answer.
