@@ -7,6 +7,11 @@ part proofs/census
 
 const max_listed = 64  // A district with more points than this is halved.
 
+// A rough count skips any district on the circle's edge that has at most this fraction, 1/100, of
+// the points that are sought. Skipping larger ones is quicker, but leaves more to the exact count.
+// Only the speed depends on it.
+const rough_divisor = 100
+
 // Part of one axis, including both ends.
 data Extent { low: Coordinate, high: Coordinate }
 
@@ -113,6 +118,6 @@ pub fn Census.has_near(self, center: Point, radius: Meters, count: Int) -> Bool 
   claim result == (count_within(@points, center, radius) >= count)
 
   // A rough count is much quicker, and settles all but the close calls.
-  @whole.count_near(center, radius, count, grain: count / 100) >= count
+  @whole.count_near(center, radius, count, grain: count / rough_divisor) >= count
     or @whole.count_near(center, radius, count, grain: 0) >= count
 }

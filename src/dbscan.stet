@@ -8,11 +8,11 @@ import ./silences { has_unbroken_labels, is_bridged }
 
 part proofs/dbscan
 
-pub spec fn are_linked(nearby: Neighborhoods, a: Int, b: Int) -> Bool {
+spec fn are_linked(nearby: Neighborhoods, a: Int, b: Int) -> Bool {
   nearby.are_neighbors(a, b) and nearby.is_core(a) and nearby.is_core(b)
 }
 
-pub spec fn are_chained(nearby: Neighborhoods, a: Int, b: Int) -> Bool {
+spec fn are_chained(nearby: Neighborhoods, a: Int, b: Int) -> Bool {
   0 <= a < nearby.reports.size
     and 0 <= b < nearby.reports.size
     and nearby.region().are_chained(nearby.reports[a], nearby.reports[b])
@@ -25,7 +25,7 @@ spec fn is_anchor(nearby: Neighborhoods, at: Int, core: Int) -> Bool {
 }
 
 // Reports that are linked have the same value in `groups`.
-pub spec fn keeps_links<T: Exact>(nearby: Neighborhoods, groups: [T]) -> Bool {
+spec fn keeps_links<T: Exact>(nearby: Neighborhoods, groups: [T]) -> Bool {
   every a in 0..groups.size {
     every b in 0..groups.size {
       if are_linked(nearby, a, b) { groups[a] == groups[b] }
@@ -33,11 +33,14 @@ pub spec fn keeps_links<T: Exact>(nearby: Neighborhoods, groups: [T]) -> Bool {
   }
 }
 
-// Only core reports have labels, and each is chained to the report that its label names.
+// Only core reports have labels, and each is chained to the core report that its label names.
 spec fn are_earned(nearby: Neighborhoods, labels: [Label?]) -> Bool {
   labels.size == nearby.reports.size and every at in 0..labels.size {
     if labels[at] is some(seed) {
-      seed < labels.size and nearby.is_core(at) and are_chained(nearby, seed, at)
+      nearby.is_core(seed)
+        and labels[seed] == seed
+        and nearby.is_core(at)
+        and are_chained(nearby, seed, at)
     }
   }
 }
@@ -161,28 +164,18 @@ pub spec fn follows_rules(region: Region, labels: [Label?]) -> Bool {
 // Returns each report's label, which is the index of its cluster's first core report. Noise has
 // none.
 pub fn cluster(nearby: Neighborhoods) -> List<Label?> {
-  claim result.size == nearby.reports.size
   claim follows_rules(nearby.region(), result)
 
-  // A report is noise only if no core report is its neighbor.
+  // The rules only compare labels. This says what they are.
+  claim every label in result {
+    if label is some(seed) { nearby.is_core(seed) and result[seed] == seed }
+  }
+
+  // A report is noise only if no core report is its neighbor. This doesn't rely on the rules'
+  // choice of the nearest, so it would catch a choice that left a report with none.
   claim every at in 0..result.size {
     every core in 0..result.size {
       if nearby.is_core(core) and nearby.are_neighbors(at, core) { result[at] is not none }
-    }
-  }
-
-  // Crowds that touch are one cluster.
-  claim keeps_links(nearby, result)
-
-  // Nothing else is merged: each member is next to a core report that's chained to the first.
-  claim every at in 0..result.size {
-    if result[at] is some(seed) {
-      seed < result.size and any core in 0..result.size {
-        nearby.are_neighbors(at, core)
-          and nearby.is_core(core)
-          and result[core] == seed
-          and are_chained(nearby, seed, core)
-      }
     }
   }
 

@@ -9,7 +9,9 @@ import ./thresholds { Percent, Window, meets_share }
 
 part proofs/follow_ups
 
-const reach: Meters = 100_000  // How far from an outage's first report a follow-up may be.
+// How far from an outage's first report a follow-up may be: 100 km. The claims don't use this, and
+// `is_within_100_km` gives the limit again, so that a slip in either one fails the proof.
+const reach: Meters = 100_000
 
 // An outage or an isolated report. Cases are referred to by their turn, and the isolated come last.
 data Case {
@@ -183,6 +185,7 @@ fn gather(cases: [Case], takers: [Size]) -> List<List<Report>> {
   groups
 }
 
+// Points are in centimeters, so 100 km is 10,000,000.
 spec fn is_within_100_km(network: Network, origin: Point, report: Report) -> Bool {
   opaque
 

@@ -40,8 +40,7 @@ spec fn Cube.touches(self, other: Cube) -> Bool {
   -1 <= @x - other.x <= 1 and -1 <= @y - other.y <= 1 and -1 <= @z - other.z <= 1
 }
 
-// The cubes that can hold a point within `radius` of `center`, each once. The center's own comes
-// first, since it's likely to hold the most.
+// The cubes that can hold a point within `radius` of `center`, each once.
 fn cubes_around(center: Point, radius: Radius) -> List<Cube> {
   claim result.all_distinct(cube => cube)
   claim every point: Point {
@@ -49,11 +48,10 @@ fn cubes_around(center: Point, radius: Radius) -> List<Cube> {
   }
 
   middle = cube_of(center, radius)
-  steps = [0, 1, -1]
   cubes = List.filled_by(27, n => Cube {
-    x: middle.x + steps[n / 9],
-    y: middle.y + steps[n / 3 % 3],
-    z: middle.z + steps[n % 3],
+    x: middle.x + n / 9 - 1,
+    y: middle.y + n / 3 % 3 - 1,
+    z: middle.z + n % 3 - 1,
   })
 
   prove every point: Point {
@@ -62,7 +60,7 @@ fn cubes_around(center: Point, radius: Radius) -> List<Cube> {
     near_points_touch(center, point, radius)
     cube = cube_of(point, radius)
     (x, y, z) = (cube.x - middle.x, cube.y - middle.y, cube.z - middle.z)
-    prove cubes[x.floor_mod(3) * 9 + y.floor_mod(3) * 3 + z.floor_mod(3)] == cube
+    prove cubes[(x + 1) * 9 + (y + 1) * 3 + z + 1] == cube
   }
 
   cubes

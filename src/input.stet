@@ -207,7 +207,7 @@ spec fn is_report_of(row: [List<u8>], report: Report, lines: [Line]) -> Bool {
 }
 
 // A copy is a row with the same name, time and line as an earlier one.
-pub fn read_reports(text: Str, network: Network, skip_copies: Bool = false) -> List<Report> {
+pub fn read_reports(text: Str, network: Network, skip_copies: Bool) -> List<Report> {
   // Each row becomes one report, with that row's name, time and line.
   spec rows = rows_of(text, ["report", "time", "line"])
   claim if succeeds and not skip_copies {
