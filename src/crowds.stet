@@ -1,6 +1,6 @@
 // Decides which reports are neighbors, and which have a crowd around them.
 import ./census { Census }
-import ./geo { Point, are_within, squared_distance }
+import ./geo { squared_distance }
 import ./grid { Grid }
 import ./network { Line, Report, different_lines }
 import ./rules { Region, is_crowd }

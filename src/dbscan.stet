@@ -2,7 +2,6 @@
 // of its nearest core neighbor, or is noise if it has none.
 import ./crowds { Neighborhoods }
 import ./labels { Label }
-import ./network { Report }
 import ./rules { Region }
 import ./silences { has_unbroken_labels, is_bridged }
 

@@ -47,6 +47,7 @@ pub spec fn Outage.counts_each_line_once(self, network: Network) -> Bool {
   @line_count == range_list(0, network.lines.size).count(line => is_reported(@reports, line))
 }
 
+// Everything that's said about the outage is right for its reports.
 pub spec fn Outage.is_accurate(self, network: Network) -> Bool {
   @names_nearest_piece(network)
     and @starts_at_first_report()
@@ -55,6 +56,7 @@ pub spec fn Outage.is_accurate(self, network: Network) -> Bool {
     and @counts_each_line_once(network)
 }
 
+// It's about more than one line.
 pub spec fn Outage.is_shared(self) -> Bool {
   any a in @reports {
     any b in @reports { a.line != b.line }

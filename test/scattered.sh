@@ -7,7 +7,7 @@ set -eu
 
 printf 'equipment,parent\nX,\n' > equipment.csv
 
-# Writes 1,000 rows of 1,000 lines, in degrees: lay_out_lines LATITUDE LONGITUDE STEP_NORTH STEP_EAST
+# Writes 1,000 rows of 1,000 lines: lay_out_lines LATITUDE LONGITUDE DEGREES_NORTH DEGREES_EAST
 lay_out_lines() {
   awk -v latitude="$1" -v longitude="$2" -v north="$3" -v east="$4" 'BEGIN {
     print "line,latitude,longitude,equipment"
@@ -35,7 +35,7 @@ for steps in '.000009 .000015' '0 0'; do
   expect_no_outage
 done
 
-# Close to a crowd. A different line calls every 18 seconds, with a smaller share or a longer window.
+# Close to a crowd. A different line calls every 18 seconds, at a small share or a long window.
 ulimit -t 45
 scattered_calls 140000 18 618437 | write_reports
 total=140,000

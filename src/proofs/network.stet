@@ -18,6 +18,7 @@ proof fn distinct_are_picked(found: [Size], total: Size, is_wanted: fn(Int) -> B
   }
 }
 
+// The same goes for counting just the lines that a piece serves.
 pub proof fn served_lines_are_counted(
   network: Network,
   reports: [Report],
