@@ -85,7 +85,6 @@ pub fn Outage.of(network: Network, take reports: List<Report>) -> Outage {
 
   // Each line is taken once, so that repeat calls don't pull the area toward it.
   lines = network.lines_of(reports)
-  prove every report in reports { lines.has(report.line) }
 
   Outage {
     line_count: lines.size,

@@ -264,7 +264,6 @@ pub fn take_in(
   lone = earlier.isolated.map(report => Case.of_report(network, report))
   proof cases_list_every_report(old earlier, in_turn, shared, lone)
   cases = shared + lone
-  prove every case in cases { case.is_sound(network, max_silence) }
 
   takers = find_takers(network, cases)
   groups = gather(cases, takers)

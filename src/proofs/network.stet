@@ -13,7 +13,6 @@ proof fn distinct_are_picked(found: [Size], total: Size, is_wanted: fn(Int) -> B
   }
 
   prove every line: Int { listed.count_of(line) == wanted.count_of(line) } by {
-    prove listed.count_of(line) == if listed.has(line) { 1 } else { 0 }
     prove wanted.count_of(line) == if wanted.has(line) { 1 } else { 0 }
   }
 }

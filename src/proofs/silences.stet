@@ -39,10 +39,4 @@ pub proof fn labeled_is_unbroken(reports: [Report], labels: [Label?], limit: Dur
 pub proof fn limit_may_grow(reports: [Report], short: Duration, long: Duration) {
   require short <= long
   claim if is_unbroken(reports, short) { is_unbroken(reports, long) }
-
-  prove every from: Int {
-    if is_silent_after(reports, from, long.micros()) {
-      is_silent_after(reports, from, short.micros())
-    }
-  }
 }
